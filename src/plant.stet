@@ -1,0 +1,39 @@
+// A seed, the plant that it becomes in a season's weather, and what that plant is worth as dinner.
+import random { Rng }
+import ./genes { Genome, Threat }
+
+// Positions in the previous season's row.
+pub data Parents { mother: Size, father: Size }
+
+// A seed from the library has no known parents.
+pub data Seed { genome: Genome, parents: Parents? = none }
+
+pub type Fate = waiting | eaten | spared | died
+
+// `is_ailing` means that the season's threat has hurt the plant.
+pub data Plant { seed: Seed, is_ailing: Bool = false, fate: Fate = :waiting }
+
+// The shields that it takes to come through a threat unharmed.
+pub const full_shield = 2
+
+// A plant with no shield lives only by outgrowing the threat. Its chance is its earliness in this.
+const outgrow_odds = 20
+
+// `threat` is none in a fair year.
+pub fn sprout(seed: Seed, threat: Threat?, edit rng: Rng) -> Plant {
+  claim result.seed == seed
+  claim result.fate is :waiting | :died
+
+  faced = threat else return Plant { seed }
+  shields = seed.genome.shields(faced)
+  dies = shields == 0 and rng.below(outgrow_odds) >= seed.genome.score(:earliness)
+  Plant { seed, is_ailing: shields < full_shield, fate: if dies { :died } else { :waiting } }
+}
+
+pub fn Plant.is_weak(self) -> Bool { @is_ailing or @seed.genome.is_inbred() }
+
+// Size counts for twice as much as flavor, so the best parents are also the best dinners.
+pub fn Plant.meals(self) -> Int {
+  full = 2 + (2 * @seed.genome.score(:size) + @seed.genome.score(:flavor)) / 7
+  if @is_weak() { full.ceil_div(2) } else { full }
+}
