@@ -1,0 +1,84 @@
+// One season: a row of plants to decide on in turn, and the household that eats from it.
+import random { Rng }
+import ./genes { Threat, Variant }
+import ./plant { Plant, Seed, sprout }
+
+// What the household eats between one season and the next.
+pub const meals_needed = 24
+
+// The most meals that keep until the next season.
+pub const pantry_size = 12
+
+pub type Pantry = Int where 0 <= it <= pantry_size
+
+pub type Choice = eat | spare
+
+pub type Season {
+  // This is none in a fair year.
+  pub readonly threat: Threat?,
+  // The meals that were left from the season before.
+  pub readonly pantry: Pantry,
+  pub readonly plants: List<Plant>,
+}
+
+// The earliest plants come up first, so a gardener who fills the pantry first breeds for lateness.
+pub fn Season.sow(seeds: [Seed], threat: Threat?, pantry: Pantry, edit rng: Rng) -> Season {
+  claim result.threat == threat and result.pantry == pantry and result.plants.size == seeds.size
+  claim every plant in result.plants { seeds.has(plant.seed) and plant.fate is :waiting | :died }
+
+  var plants = List<Plant>()
+  for seed in seeds.sorted_by(seed => -seed.genome.score(:earliness)) {
+    plants.push(sprout(seed, threat, edit rng))
+  }
+
+  Season { threat, pantry, plants }
+}
+
+// The position of the plant that's up now, or none once all have been decided.
+pub fn Season.next_up(self) -> Size? { @plants.find_where(plant => plant.fate is :waiting) }
+
+// Eats or spares the plant that's up.
+pub fn Season.decide(edit self, choice: Choice) {
+  require @next_up() is not none
+
+  // One waiting plant gets the fate that was chosen, and nothing else changes.
+  claim @threat == old @threat and @pantry == old @pantry and @plants.size == old @plants.size
+  claim every at, before in old @plants {
+    if (old self).next_up() == at {
+      before.fate is :waiting
+        and @plants[at] == Plant { ..before, fate: if choice is :eat { :eaten } else { :spared } }
+    } else {
+      @plants[at] == before
+    }
+  }
+
+  // An eaten plant adds its meals once, and a spared one adds none.
+  claim if (old self).next_up() is some(at) {
+    @food() == (old self).food() + if choice is :eat { @plants[at].meals() } else { 0 }
+  }
+
+  at = @next_up() else panic("no plant is up")
+  @plants[at].fate = match choice {
+    :eat => :eaten
+    :spare => :spared
+  }
+}
+
+// The meals that the household has so far for this winter.
+pub fn Season.food(self) -> Int {
+  @pantry + @plants.sum(plant => if plant.fate is :eaten { plant.meals() } else { 0 })
+}
+
+pub fn Season.is_hungry(self) -> Bool { @food() < meals_needed }
+
+// The meals that the next season starts with.
+pub fn Season.leftovers(self) -> Pantry {
+  claim result == 0 or result <= @food() - meals_needed
+
+  (@food() - meals_needed).clamp(0, pantry_size)
+}
+
+// Whether any seed that was sown had this variant, even one that then died or was eaten.
+pub fn Season.has(self, variant: Variant) -> Bool {
+  @plants.any(plant => plant.seed.genome.carries(variant))
+}
