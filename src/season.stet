@@ -1,7 +1,7 @@
 // One season: a row of plants to decide on in turn, and the household that eats from it.
 import random { Rng }
 import ./genes { Threat, Variant }
-import ./plant { Plant, Seed, sprout }
+import ./plant { Fate, Plant, Seed, sprout }
 
 // What the household eats between one season and the next.
 pub const meals_needed = 24
@@ -33,6 +33,8 @@ pub fn Season.sow(seeds: [Seed], threat: Threat?, pantry: Pantry, edit rng: Rng)
 
   Season { threat, pantry, plants }
 }
+
+pub fn Season.count(self, fate: Fate) -> Size { @plants.count(plant => plant.fate == fate) }
 
 // The position of the plant that's up now, or none once all have been decided.
 pub fn Season.next_up(self) -> Size? { @plants.find_where(plant => plant.fate is :waiting) }

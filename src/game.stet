@@ -1,0 +1,136 @@
+// A whole loan, from the borrowed packet to the one that's returned.
+import random { Rng }
+import ./breeding { borrow_packet, is_bred_from, packet_size, save_seed }
+import ./genes { Threat, Variant }
+import ./season { Choice, Season, pantry_size }
+
+pub const season_count = 8
+
+// In its second hungry winter, the household eats the seed.
+pub const fatal_hungry_winters = 2
+
+// The same number always gives the same packet and the same weather.
+pub type PacketNumber = Int where it >= 0
+
+pub type Failure = too_few_parents | seed_eaten
+
+pub type Stage =
+  // The plant at this position is up.
+  | choosing(Size)
+  // Every plant is decided, and the season can end.
+  | harvested
+  | returned
+  | failed(Failure)
+
+pub type Game {
+  pub readonly packet_number: PacketNumber,
+  // The threat in each season, or none for a fair year.
+  pub readonly weather: List<Threat?>,
+  // Every season so far. After the eighth comes the library's trial of the returned packet.
+  pub readonly seasons: List<Season>,
+  failure: Failure? = none,
+  rng: Rng,
+}
+  claim 1 <= @seasons.size <= season_count + 1 and @weather.size == season_count
+  claim every season in @seasons { season.plants.size == packet_size }
+
+  // Every seed gets one copy of each gene from each of two plants that were spared.
+  claim every at in 1..@seasons.size {
+    every plant in @seasons[at].plants { is_bred_from(plant.seed, @seasons[at - 1].plants) }
+  }
+
+  // A season that's over never changes.
+  claim every method {
+    @seasons.size >= old @seasons.size
+      and every at in 0..(old @seasons.size - 1) { @seasons[at] == (old @seasons)[at] }
+  }
+
+pub fn Game.new(packet_number: PacketNumber) -> Game {
+  var rng = random.new(packet_number)
+  weather = draw_weather(edit rng)
+  seeds = borrow_packet(edit rng)
+  first = Season.sow(seeds, weather[0], pantry_size, edit rng)
+  Game { packet_number, weather, seasons: [first], rng }
+}
+
+// The first two years are fair, which leaves time to breed out a shield before it's needed. The
+// other six have each threat once, one of them again, and two more fair years.
+fn draw_weather(edit rng: Rng) -> List<Threat?> {
+  claim result.size == season_count
+
+  repeated = Threat.all[rng.below(Threat.all.size)]
+  var later: List<Threat?> = [:drought, :rust, :mildew, repeated, none, none]
+  rng.shuffle(edit later)
+  fair: List<Threat?> = [none, none]
+  fair + later
+}
+
+pub fn Game.current(self) -> read Season { @seasons[@seasons.size - 1] }
+
+pub fn Game.stage(self) -> Stage {
+  if @failure is some(failure) { return :failed(failure) }
+  if @seasons.size > season_count { return :returned }
+  if @current().next_up() is some(at) { :choosing(at) } else { :harvested }
+}
+
+// How many of the first `count` seasons ended in a hungry winter.
+pub fn Game.hungry_winters(self, count: Size) -> Size {
+  @seasons[..count].count(season => season.is_hungry())
+}
+
+pub fn Game.decide(edit self, choice: Choice) {
+  require @stage() is :choosing(_)
+
+  claim @seasons.size == old @seasons.size
+
+  @seasons[@seasons.size - 1].decide(choice)
+}
+
+// Feeds the household, crosses the spared plants and sows their seed.
+pub fn Game.end_season(edit self) {
+  require @stage() is :harvested
+
+  claim @seasons[..old @seasons.size] == old @seasons
+
+  // The game always moves on, and the next season gets only the meals that weren't needed.
+  claim @stage() is :failed(_)
+    or (@seasons.size == old @seasons.size + 1
+      and @current().pantry == (old self).current().leftovers())
+
+  ended = @seasons[@seasons.size - 1]
+  seeds = save_seed(ended.plants, edit @rng) else {
+    @failure = :too_few_parents
+    return
+  }
+
+  if @hungry_winters(@seasons.size) >= fatal_hungry_winters {
+    @failure = :seed_eaten
+    return
+  }
+
+  // The library's trial is grown under glass.
+  threat = if @seasons.size < season_count { @weather[@seasons.size] } else { none }
+  next = Season.sow(seeds, threat, ended.leftovers(), edit @rng)
+  @seasons.push(next)
+}
+
+// A variant that no spared plant carries is missing from every later season.
+pub proof fn unspared_variant_dies_out(game: Game, variant: Variant, lost_in: Size, later: Size) {
+  require lost_in < later < game.seasons.size
+  require every plant in game.seasons[lost_in].plants {
+    if plant.fate is :spared { not plant.seed.genome.carries(variant) }
+  }
+
+  claim not game.seasons[later].has(variant)
+
+  if later - 1 > lost_in { unspared_variant_dies_out(game, variant, lost_in, later - 1) }
+}
+
+// A variant that has died out never returns.
+pub proof fn lost_variant_never_returns(game: Game, variant: Variant, lost_in: Size, later: Size) {
+  require lost_in < later < game.seasons.size and not game.seasons[lost_in].has(variant)
+
+  claim not game.seasons[later].has(variant)
+
+  unspared_variant_dies_out(game, variant, lost_in, later)
+}

@@ -1,0 +1,55 @@
+import ./gardeners { pantry_first, play }
+import ./genes { all_variants }
+
+test "a packet's number settles the whole game" (number: PacketNumber) {
+  expect play(number, pantry_first).seasons == play(number, pantry_first).seasons
+}
+
+test "different numbers give different packets" {
+  expect Game.new(1).seasons != Game.new(2).seasons
+}
+
+test "two fair years come first, and every threat comes later" (number: PacketNumber) {
+  weather = Game.new(number).weather
+  expect weather[0] is none and weather[1] is none and weather.count(year => year is none) == 4
+  expect Threat.all.all(threat => weather.has(threat))
+}
+
+test "the packet goes back after eight seasons, each with its forecast weather" {
+  game = play(1, pantry_first)
+  expect game.stage() == :returned and game.seasons.size == 9
+  expect game.seasons[..8].map(season => season.threat) == game.weather
+  expect game.current().plants.all(plant => plant.fate is :waiting)
+}
+
+test "sparing fewer than two plants ends the strain" {
+  spared = each(0, 1)
+  game = play(1, (_, at) => if at < spared { :spare } else { :eat })
+  expect game.stage() == :failed(:too_few_parents) and game.seasons.size == 1
+  expect play(1, (_, at) => if at < 2 { :spare } else { :eat }).seasons.size > 1
+}
+
+test "the household eats the seed in its second hungry winter" {
+  game = play(1, (_, _) => :spare)
+  expect game.stage() == :failed(:seed_eaten) and game.seasons.size == 2
+}
+
+test "hungry winters count even if they're years apart" {
+  // In this packet's sixth season, rust leaves too few plants to feed anyone.
+  game = play(1, (now, at) => if now.seasons.size == 1 { :spare } else { pantry_first(now, at) })
+  expect game.seasons.map(season => season.is_hungry()) == [true, false, false, false, false, true]
+  expect game.stage() == :failed(:seed_eaten)
+}
+
+test "the last winter counts too" {
+  game = play(1, (now, at) => if now.seasons.size >= 7 { :spare } else { pantry_first(now, at) })
+  expect game.stage() == :failed(:seed_eaten) and game.seasons.size == 8
+}
+
+test "variety only ever shrinks" (number: PacketNumber) {
+  var rng = random.new(number)
+  game = play(number, (_, _) => if rng.below(2) == 0 { :eat } else { :spare })
+  for variant in all_variants {
+    expect game.seasons.map(season => not season.has(variant)).is_sorted()
+  }
+}

@@ -1,0 +1,44 @@
+// Gardeners who play whole games, for the other tests.
+import ./game { Game }
+import ./genes { Trait }
+import ./season { Choice, meals_needed }
+
+// Plays until the game is over. `choose` is given the position of the plant that's up.
+pub fn play(packet_number: Int, choose: fn(Game, Size) -> Choice) -> Game {
+  var game = Game.new(packet_number)
+  loop {
+    match game.stage() {
+      :choosing(at) => game.decide(choose(game, at))
+      :harvested => game.end_season()
+      :returned | :failed(_) => return game
+    }
+  }
+}
+
+// Eats until the household is fed, and spares the rest, but always keeps two parents.
+pub fn pantry_first(game: Game, _at: Size) -> Choice {
+  season = game.current()
+  if season.is_hungry() and season.count(:spared) + season.count(:waiting) > 2 {
+    :eat
+  } else {
+    :spare
+  }
+}
+
+// Spares the `count` best-looking plants of each row, as far as it can still feed the household.
+pub fn keep_best(game: Game, at: Size, count: Int) -> Choice {
+  season = game.current()
+  looks = season.plants.map(plant => Trait.all.sum(wanted => plant.seed.genome.score(wanted)))
+  best_first = List
+    .filled_by(looks.size, position => position)
+    .filter(position => season.plants[position].fate is not :died)
+    .sorted_by(position => -looks[position])
+  var kept = copy best_first.first_items(count)
+  all_meals = season.pantry + best_first.sum(position => season.plants[position].meals())
+  while kept.size > 2
+      and all_meals - kept.sum(position => season.plants[position].meals()) < meals_needed {
+    _ = kept.pop()
+  }
+
+  if kept.has(at) { :spare } else { :eat }
+}
