@@ -71,6 +71,11 @@ pub fn Season.food(self) -> Int {
   @pantry + @plants.sum(plant => if plant.fate is :eaten { plant.meals() } else { 0 })
 }
 
+// What the plants that are still undecided would make, if all were eaten.
+pub fn Season.meals_in_the_ground(self) -> Int {
+  @plants.sum(plant => if plant.fate is :waiting { plant.meals() } else { 0 })
+}
+
 pub fn Season.is_hungry(self) -> Bool { @food() < meals_needed }
 
 // The meals that the next season starts with.

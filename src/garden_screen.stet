@@ -1,0 +1,143 @@
+// The main screen: the plant that's up, the row that it stands in and the household's food.
+import extra/tui { Frame, Style }
+import ./game { Game, season_count }
+import ./genes { Gene, Trait, Variant, all_variants, max_score }
+import ./paint { bad, bar, blossom, caution, good, muted, plain, run, soil, strong }
+import ./plant { Fate, Plant }
+import ./season { Season, meals_needed, pantry_size }
+import ./verdict { total_score, variety }
+import ./words { average, parentage, plant_name, weather_name }
+
+const card_column = 26
+const gene_column = 45
+const plot_width = 5
+
+pub fn draw(edit page: Frame, game: Game) {
+  draw_header(edit page, game)
+  if game.stage() is :choosing(at) {
+    draw_card(edit page, game, at)
+  } else {
+    page.put(card_column, 8, "That's the whole row. Winter is coming.", strong)
+  }
+
+  draw_row(edit page, game.current())
+  draw_household(edit page, game)
+}
+
+fn draw_header(edit page: Frame, game: Game) {
+  season = game.current()
+  number = game.seasons.size
+  paint.heading(
+    edit page,
+    "Season {number} of {season_count}: {weather_name(season.threat)}",
+    "Variety {variety(season)} of {all_variants.size}",
+  )
+
+  if season.threat is some(threat) {
+    dead = season.count(:died)
+    ailing = season.plants.count(plant => plant.is_ailing) - dead
+    page.put(1, 1, "The {threat.name} killed {dead} and left {ailing} ailing.", bad)
+  } else {
+    page.put(1, 1, "Every seed came up.", good)
+  }
+
+  forecast = if game.weather.get(number) is some(next) { weather_name(next) } else { "the library" }
+  paint.put_right(edit page, paint.page_columns - 1, 1, "Next: {forecast}", plain)
+  paint.rule(edit page, 2)
+}
+
+fn draw_card(edit page: Frame, game: Game, at: Size) {
+  generation = game.seasons.size - 1
+  season = game.current()
+  plant = season.plants[at]
+  name = plant_name(generation, at)
+  page.put_row(card_column, 3, [run(name, strong), run(", {parentage(generation, plant)}")])
+  page.put_row(card_column, 4, [
+    run(condition(plant), if plant.is_weak() { caution } else { good }),
+    run(" It would make {plant.meals().with_noun("meal", "meals")}."),
+  ])
+
+  for wanted in Trait.all {
+    row = 6 + 3 * Int(wanted)
+    style = paint.trait_style(wanted)
+    score = plant.seed.genome.score(wanted)
+    page.put(card_column, row, "{wanted.title} {score}", Style { ..style, bold: true })
+    page.put_row(card_column, row + 1, bar(score, max_score, style))
+    page.put(card_column, row + 2, "average {average(total_score(season, wanted))}", muted)
+  }
+
+  for gene in Gene.all { draw_gene(edit page, 6 + Int(gene), plant, gene) }
+}
+
+fn condition(plant: Plant) -> Str {
+  match (plant.is_ailing, plant.seed.genome.is_inbred()) {
+    (false, false) => "Thriving."
+    (true, false) => "Ailing."
+    (false, true) => "Inbred and weak."
+    (true, true) => "Inbred and ailing."
+  }
+}
+
+fn draw_gene(edit page: Frame, row: Int, plant: Plant, gene: Gene) {
+  page.put(gene_column, row, gene.title, paint.trait_style(gene.affects))
+  for side, variant in plant.seed.genome.pair(gene) {
+    column = gene_column + 9 + 13 * side
+    if gene.is_hidden() {
+      page.put(column, row, "?", muted)
+    } else {
+      page.put(column, row, variant.title(), plain)
+      page.put(column + 8, row, effect(variant), muted)
+    }
+  }
+}
+
+fn effect(variant: Variant) -> Text {
+  if variant.points() > 0 { "+{variant.points()}" } else { "◆".repeat(variant.shields()) }
+}
+
+// The top and the bottom of a plot.
+table sprite(fate: Fate) -> (Str, Str, Style) {
+  :waiting => ("   ", " , ", good)
+  :eaten   => ("   ", "╰─╯", soil)
+  :spared  => ("✿✿✿", "╰┼╯", good)
+  :died    => ("   ", " x ", bad)
+}
+
+fn draw_row(edit page: Frame, season: Season) {
+  page.put(0, 19, "▀".repeat(paint.page_columns), soil)
+  for at, plant in season.plants {
+    column = 1 + plot_width * at
+    if season.next_up() == at {
+      page.put(column + 1, 17, "▼", strong)
+      page.put(column, 18, `\|/`, Style { ..good, bold: true })
+    } else {
+      (top, bottom, style) = sprite(plant.fate)
+      page.put(column, 17, top, blossom)
+      page.put(column, 18, bottom, style)
+    }
+  }
+}
+
+fn draw_household(edit page: Frame, game: Game) {
+  season = game.current()
+  food = season.food()
+  page.put_row(
+    1,
+    20,
+    [run("Meals   ", strong)]
+      + bar(food, meals_needed, if season.is_hungry() { caution } else { good })
+      + [run("│", muted)]
+      + bar(season.leftovers(), pantry_size, good)
+      + [run(" {food} of {meals_needed} needed")],
+  )
+  if game.hungry_winters(game.seasons.size - 1) > 0 {
+    paint.put_right(edit page, paint.page_columns - 1, 20, "Last chance!", bad)
+  }
+
+  page.put_row(1, 21, [
+    run("Flowers ", strong),
+    run("{season.count(:spared)} spared. "),
+    run("{season.count(:waiting)} still in the ground, "),
+    run("worth {season.meals_in_the_ground().with_noun("meal", "meals")}."),
+  ])
+}

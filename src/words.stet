@@ -1,0 +1,43 @@
+// The names and phrases that more than one screen uses.
+import ./breeding { packet_size }
+import ./genes { Threat }
+import ./plant { Plant }
+
+// Each generation has its own initial, so a name says which season a plant grew in.
+const names: [Str] = [
+  "Ada Abe Agnes Alf Alma Amos Anouk Arlo Asha Aldo Amy Angus Astrid Axel Ava Aziz",
+  "Bea Basil Bess Bram Birdie Boris Bonnie Bruno Bella Bert Brenda Bo Billie Burt Bibi Blaise",
+  "Clara Cato Cleo Cyril Cora Clem Celia Chuck Coco Colm Cass Carlos Carmen Cole Cathy Cecil",
+  "Dot Dev Daisy Dirk Dora Dante Delia Doug Dinah Diego Dulcie Dan Dawn Dougal Deb Dmitri",
+  "Edie Eli Elsa Emil Enid Ezra Esme Earl Eve Edgar Etta Enzo Erin Elmer Effie Ewan",
+  "Fern Finn Flora Felix Fay Fritz Freya Frank Fifi Floyd Farah Fergus Fran Fabio Fleur Fred",
+  "Greta Gus Gwen Gil Gail Gino Goldie Glen Gina Grant Gert Guy Grace Gavin Gita George",
+  "Hazel Hal Hattie Hugo Holly Hank Hana Homer Hilda Hamid Hope Horace Heidi Huw Hester Hiro",
+  "Ivy Ian Ida Igor Iris Ivan Ines Isaac Isla Idris Irma Ike Ingrid Ivor Imani Ira",
+]
+
+// `generation` counts from 0, and `at` is a position in its row.
+pub fn plant_name(generation: Size, at: Size) -> Text {
+  names[generation].words().get(at) else panic("a row has more plants than names")
+}
+
+pub fn parentage(generation: Size, plant: Plant) -> Text {
+  parents = plant.seed.parents else return "from the library's packet"
+  mother = plant_name(generation - 1, parents.mother)
+  "child of {mother} and {plant_name(generation - 1, parents.father)}"
+}
+
+pub table weather_name(threat: Threat?) -> Str {
+  none           => "a fair year"
+  some(:drought) => "a dry year"
+  some(:rust)    => "rust blight"
+  some(:mildew)  => "mildew blight"
+}
+
+// A row's total as an average for one plant, such as "6.5".
+pub fn average(total: Int) -> Text { (F64(total) / F64(packet_size)).to_fixed(1) }
+
+test "every plant has a name of its own" {
+  expect names.size == 9 and names.all(row => row.words().count() == packet_size)
+  expect Set.of(names.flat_map(row => row.words().map(name => "{name}"))).size == 9 * packet_size
+}
