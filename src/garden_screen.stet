@@ -4,6 +4,7 @@ import ./game { Game, season_count }
 import ./genes { Gene, Trait, Variant, all_variants, max_score }
 import ./paint { bad, bar, blossom, caution, good, muted, plain, run, soil, strong }
 import ./plant { Fate, Plant }
+import ./portrait
 import ./season { Season, meals_needed, pantry_size }
 import ./verdict { total_score, variety }
 import ./words { average, parentage, plant_name, weather_name }
@@ -50,6 +51,7 @@ fn draw_card(edit page: Frame, game: Game, at: Size) {
   generation = game.seasons.size - 1
   season = game.current()
   plant = season.plants[at]
+  portrait.draw(edit page, 1, 3, plant, season.threat)
   name = plant_name(generation, at)
   page.put_row(card_column, 3, [run(name, strong), run(", {parentage(generation, plant)}")])
   page.put_row(card_column, 4, [
