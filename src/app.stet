@@ -1,9 +1,18 @@
 // The state of the interface around a game.
 import ./game { Game, PacketNumber }
+import ./sight { Lens }
 
-pub data App { game: Game }
+pub type Screen = garden | winter
+
+pub data App { game: Game, screen: Screen = :garden, lens: Lens = Lens() }
 
 pub fn App.new(packet_number: PacketNumber) -> App { App { game: Game.new(packet_number) } }
+
+pub fn App.end_season(edit self) {
+  @game.end_season()
+  @lens = Lens()
+  if @game.stage() is not :failed(_) { @screen = :winter }
+}
 
 // A number that's short enough to remember, or to pass to a friend.
 pub fn any_packet() -> PacketNumber { Random.below(100_000) }

@@ -1,11 +1,12 @@
 // The main screen: the plant that's up, the row that it stands in and the household's food.
 import extra/tui { Frame, Style }
 import ./game { Game, season_count }
-import ./genes { Gene, Trait, Variant, all_variants, max_score }
+import ./genes { Gene, Threat, Trait, Variant, all_variants, max_score }
 import ./paint { bad, bar, blossom, caution, good, muted, plain, run, soil, strong }
 import ./plant { Fate, Plant }
 import ./portrait
 import ./season { Season, meals_needed, pantry_size }
+import ./sight { Lens, Scarcity, is_known, known_shields, scarcity }
 import ./verdict { total_score, variety }
 import ./words { average, parentage, plant_name, weather_name }
 
@@ -13,16 +14,18 @@ const card_column = 26
 const gene_column = 45
 const plot_width = 5
 
-pub fn draw(edit page: Frame, game: Game) {
+pub fn draw(edit page: Frame, game: Game, lens: Lens) {
   draw_header(edit page, game)
   if game.stage() is :choosing(at) {
     draw_card(edit page, game, at)
+    draw_genes(edit page, game.current(), at, lens)
   } else {
     page.put(card_column, 8, "That's the whole row. Winter is coming.", strong)
   }
 
   draw_row(edit page, game.current())
   draw_household(edit page, game)
+  draw_shields(edit page, game.current(), lens)
 }
 
 fn draw_header(edit page: Frame, game: Game) {
@@ -67,8 +70,6 @@ fn draw_card(edit page: Frame, game: Game, at: Size) {
     page.put_row(card_column, row + 1, bar(score, max_score, style))
     page.put(card_column, row + 2, "average {average(total_score(season, wanted))}", muted)
   }
-
-  for gene in Gene.all { draw_gene(edit page, 6 + Int(gene), plant, gene) }
 }
 
 fn condition(plant: Plant) -> Str {
@@ -80,16 +81,38 @@ fn condition(plant: Plant) -> Str {
   }
 }
 
-fn draw_gene(edit page: Frame, row: Int, plant: Plant, gene: Gene) {
-  page.put(gene_column, row, gene.title, paint.trait_style(gene.affects))
-  for side, variant in plant.seed.genome.pair(gene) {
-    column = gene_column + 9 + 13 * side
-    if gene.is_hidden() {
-      page.put(column, row, "?", muted)
-    } else {
-      page.put(column, row, variant.title(), plain)
-      page.put(column + 8, row, effect(variant), muted)
+table mark(scarce: Scarcity?) -> (Str, Style) {
+  none                  => (" ", plain)
+  some(:not_yet_spared) => ("•", caution)
+  some(:last_carrier)   => ("!", Style { ..bad, bold: true })
+}
+
+fn draw_genes(edit page: Frame, season: Season, at: Size, lens: Lens) {
+  var last_of = List<Text>(), has_any_unspared = false
+  for gene in Gene.all {
+    row = 6 + Int(gene)
+    page.put(gene_column, row, gene.title, paint.trait_style(gene.affects))
+    if gene.shields_from is some(threat) and not is_known(gene, season, at, lens) {
+      page.put(gene_column + 9, row, "? may shield from {threat.name}", muted)
+      continue
     }
+
+    for side, variant in season.plants[at].seed.genome.pair(gene) {
+      column = gene_column + 8 + 13 * side
+      scarce = scarcity(variant, season)
+      (sign, style) = mark(scarce)
+      page.put(column, row, "{sign}{variant.title()}", style)
+      page.put(column + 9, row, effect(variant), muted)
+      if scarce == :last_carrier { last_of.push_unique(variant.title()) }
+      if scarce == :not_yet_spared { has_any_unspared = true }
+    }
+  }
+
+  if not last_of.is_empty() {
+    names = if last_of.size > 3 { "{last_of.size} variants" } else { last_of.join(", ") }
+    page.put(card_column, 16, "! Eat it and you lose {names} for good.", bad)
+  } else if has_any_unspared {
+    page.put(card_column, 16, "• None of your spared plants has this yet.", caution)
   }
 }
 
@@ -142,4 +165,9 @@ fn draw_household(edit page: Frame, game: Game) {
     run("{season.count(:waiting)} still in the ground, "),
     run("worth {season.meals_in_the_ground().with_noun("meal", "meals")}."),
   ])
+}
+
+fn draw_shields(edit page: Frame, season: Season, lens: Lens) {
+  counts = Threat.all.map(threat => "{threat.name} {known_shields(threat, season, lens)}")
+  page.put_row(1, 22, [run("Shields ", strong), run("seen on spared plants: {counts.join(", ")}.")])
 }

@@ -22,11 +22,19 @@ pub table trait_style(wanted: Trait) -> Style {
   :earliness => Style { color: :green }
 }
 
+pub fn change_style(change: Int) -> Style {
+  if change > 0 { good } else if change < 0 { bad } else { muted }
+}
+
 pub fn run(text: Str, style: Style = plain) -> Run { Run { text, style } }
 
 // Writes text that ends just before `end_column`.
 pub fn put_right(edit page: Frame, end_column: Int, row: Int, text: Str, style: Style) {
   page.put(end_column - text.char_count(), row, text, style)
+}
+
+pub fn paragraph(edit page: Frame, column: Int, top: Int, width: Size, runs: [Run]) {
+  for row, line in tui.wrap(runs, width) { page.put_row(column, top + row, line) }
 }
 
 pub fn heading(edit page: Frame, title: Str, aside: Str) {

@@ -1,8 +1,10 @@
 // Which screen is shown, and what each key does there.
 import extra/term_ui as ui
+import extra/tui { Frame }
 import ./app { App }
 import ./garden_screen
 import ./paint { page_columns, page_rows }
+import ./winter_screen
 
 // This runs again after every key, so change the state only inside a handler.
 pub fn show(edit app: App) {
@@ -16,21 +18,39 @@ pub fn show(edit app: App) {
 
     margins = ((columns - page_columns) / 2, (rows - page_rows - 1) / 2)
     ui.column(padding: margins, () => {
-      show_garden(edit app)
+      ui.canvas(height: :fixed(page_rows), (edit page) => draw(edit page, app))
+      handle_keys(edit app)
       if ui.is_pressed(:char('q'), help: "quit") { ui.quit() }
       ui.row(padding: (1, 0), () => ui.key_help())
     })
   })
 }
 
-fn show_garden(edit app: App) {
-  ui.canvas(height: :fixed(page_rows), (edit page) => garden_screen.draw(edit page, app.game))
+fn draw(edit page: Frame, app: App) {
+  match app.screen {
+    :garden => garden_screen.draw(edit page, app.game, app.lens)
+    :winter => winter_screen.draw(edit page, app.game)
+  }
+}
+
+fn handle_keys(edit app: App) {
+  match app.screen {
+    :garden => garden_keys(edit app)
+    :winter => if ui.is_pressed(:enter, help: "go on to spring") { app.screen = :garden }
+  }
+}
+
+fn garden_keys(edit app: App) {
   match app.game.stage() {
-    :choosing(_) => {
+    :choosing(at) => {
       if ui.is_pressed(:char('e'), help: "eat it") { app.game.decide(:eat) }
       if ui.is_pressed(:char('s'), help: "spare it to flower") { app.game.decide(:spare) }
+      if app.lens.can_examine(at)
+          and ui.is_pressed(:char('l'), help: "lens ({app.lens.looks_left()} left)") {
+        app.lens.examine(at)
+      }
     }
-    :harvested => if ui.is_pressed(:enter, help: "gather the seed") { app.game.end_season() }
+    :harvested => if ui.is_pressed(:enter, help: "gather the seed") { app.end_season() }
     :returned | :failed(_) => {}
   }
 }

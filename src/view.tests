@@ -1,4 +1,5 @@
 // A Session runs the view with no terminal.
+import ./genes { all_variants }
 
 type Player { app: App, session: ui.Session }
 
@@ -34,7 +35,7 @@ test "e eats a plant and s spares one" {
 test "keys that run on past the end of the row don't reach the next season" {
   var player = Player(1)
   expect player.press("eeee" + "s".repeat(20)).contains("12 spared")
-  expect player.press("\r").contains("Season 2 of 8")
+  expect player.press("\r\r").contains("Season 2 of 8")
   expect player.app.game.current().count(:waiting) == 16
 }
 
@@ -43,4 +44,53 @@ test "a terminal that's too small says so, and takes no choices" {
   expect player.press("es").contains("needs 80 columns and 24 rows")
   player.session.resize((121, 41))
   expect player.press("").contains("0 spared. 16 still in the ground")
+}
+
+fn shows_a_hidden_variant(screen: Str) -> Bool {
+  all_variants.any(variant => variant.gene.is_hidden() and screen.contains(variant.title()))
+}
+
+test "in a fair year, only the lens shows a hidden gene" (number: u16) {
+  var player = Player(number)
+  expect not shows_a_hidden_variant(player.press(""))
+  for _ in 0..3 {
+    expect shows_a_hidden_variant(player.press("l"))
+    expect not shows_a_hidden_variant(player.press("e"))
+  }
+
+  for _ in 3..16 { expect not shows_a_hidden_variant(player.press("ls")) }
+}
+
+test "the lens is new each season" {
+  var player = Player(1)
+  expect player.press("lele").contains("lens (1 left)")
+  expect player.press("ee" + "s".repeat(12) + "\r\r").contains("lens (3 left)")
+}
+
+test "the last plant with a variant comes with a warning" {
+  var player = Player(1)
+  expect player.press("").contains("None of your spared plants has this yet.")
+  expect player.press("e".repeat(12)).contains("! Eat it and you lose")
+}
+
+test "winter reports the meals, the parents and the weather to come" {
+  var player = Player(1)
+  screen = player.press("sss" + "e".repeat(13) + "\r")
+  expect screen.contains("was fed, with 12 meals left")
+  expect screen.contains("The bees crossed Ada, Abe and Agnes.")
+  expect screen.contains("expect a fair year")
+}
+
+test "winter warns of hunger" {
+  var player = Player(1)
+  expect player.press("s".repeat(16) + "\r").contains("went hungry, 12 meals short")
+}
+
+test "winter names just the visible variants that died out" (number: u16) {
+  var player = Player(number)
+  screen = player.press("ss" + "e".repeat(14) + "\r")
+  for variant in all_variants {
+    is_lost = not player.app.game.current().has(variant)
+    expect screen.contains(variant.title()) == (is_lost and not variant.gene.is_hidden())
+  }
 }

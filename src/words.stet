@@ -37,6 +37,19 @@ pub table weather_name(threat: Threat?) -> Str {
 // A row's total as an average for one plant, such as "6.5".
 pub fn average(total: Int) -> Text { (F64(total) / F64(packet_size)).to_fixed(1) }
 
+// A change in a row's total as a change in its average, such as "+0.5".
+pub fn change_in_average(change: Int) -> Text {
+  "{if change < 0 { "-" } else { "+" }}{average(change.abs())}"
+}
+
+pub fn listed(items: [Text]) -> Text {
+  if items.size < 2 { return items.join("") }
+  "{items[..items.size - 1].join(", ")} and {items[items.size - 1]}"
+}
+
+expect change_in_average(-24) == "-1.5" and change_in_average(0) == "+0.0"
+expect listed(["Ada"]) == "Ada" and listed(["Ada", "Abe", "Alf"]) == "Ada, Abe and Alf"
+
 test "every plant has a name of its own" {
   expect names.size == 9 and names.all(row => row.words().count() == packet_size)
   expect Set.of(names.flat_map(row => row.words().map(name => "{name}"))).size == 9 * packet_size

@@ -1,0 +1,59 @@
+// What the gardener can tell about a plant's genes while the game is on.
+import ./genes { Gene, Threat, Variant }
+import ./plant { Fate }
+import ./season { Season }
+
+const looks_per_season = 3
+
+// A hand lens, which shows all of one plant's hidden genes. Each season has a new one.
+pub type Lens { examined: List<Size> = [] }
+  claim @examined.size <= looks_per_season
+
+pub fn Lens.new() -> Lens { Lens {} }
+
+pub fn Lens.looks_left(self) -> Int { looks_per_season - @examined.size }
+
+pub fn Lens.can_examine(self, at: Size) -> Bool { @looks_left() > 0 and not @examined.has(at) }
+
+pub fn Lens.examine(edit self, at: Size) {
+  require @can_examine(at)
+
+  @examined.push(at)
+}
+
+// A threat gives away the gene that shields from it, in every plant of that season.
+fn is_on_show(gene: Gene, season: Season) -> Bool {
+  not gene.is_hidden() or gene.shields_from == season.threat
+}
+
+pub fn is_known(gene: Gene, season: Season, at: Size, lens: Lens) -> Bool {
+  is_on_show(gene, season) or lens.examined.has(at)
+}
+
+// How many spared plants are known to have a shield from this threat.
+pub fn known_shields(threat: Threat, season: Season, lens: Lens) -> Size {
+  gene = Gene.all.first_where(gene => gene.shields_from == threat) else panic("no gene shields")
+  List.filled_by(season.plants.size, at => at).count(at => {
+    plant = season.plants[at]
+    plant.fate is :spared
+      and is_known(gene, season, at, lens)
+      and plant.seed.genome.shields(threat) > 0
+  })
+}
+
+pub type Scarcity =
+  // No spared plant has the variant, but one that's still in the ground does.
+  | not_yet_spared
+  // If this plant is eaten, the variant dies out.
+  | last_carrier
+
+// For a variant of the plant that's up. It's none if a spared plant has the variant, or if the
+// answer would give away other plants' hidden genes.
+pub fn scarcity(variant: Variant, season: Season) -> Scarcity? {
+  if not is_on_show(variant.gene, season) or carriers(variant, season, :spared) > 0 { return none }
+  if carriers(variant, season, :waiting) > 1 { :not_yet_spared } else { :last_carrier }
+}
+
+fn carriers(variant: Variant, season: Season, fate: Fate) -> Size {
+  season.plants.count(plant => plant.fate == fate and plant.seed.genome.carries(variant))
+}

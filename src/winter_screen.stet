@@ -1,0 +1,102 @@
+// The report between two seasons: how the household ate, and what the new seed has gained and lost.
+import extra/tui { Frame, Run, Style }
+import ./breeding { packet_size }
+import ./game { Game }
+import ./genes { Trait, Variant, all_variants, max_score }
+import ./history { lost_between }
+import ./paint { bad, bar, caution, good, muted, plain, run, soil, strong }
+import ./season { Season, meals_needed }
+import ./verdict { min_variety, total_score, variety }
+import ./words { average, change_in_average, listed, plant_name, weather_name }
+
+const text_column = 24
+const text_width = 55
+
+const envelope: [Str] = [
+  "┌────────────────┐",
+  `│\              /│`,
+  `│ \____________/ │`,
+  "│                │",
+  "│   BEET  SEED   │",
+  "│                │",
+  "│                │",
+  "│   •  •  •  •   │",
+  "│   •  •  •  •   │",
+  "│   •  •  •  •   │",
+  "│   •  •  •  •   │",
+  "│                │",
+  "└────────────────┘",
+]
+
+// The game's latest season has just been sown, from the seed of the one before it.
+pub fn draw(edit page: Frame, game: Game) {
+  number = game.seasons.size - 1
+  (ended, sown) = (game.seasons[number - 1], game.seasons[number])
+  paint.heading(edit page, "The winter after season {number}", "Packet {game.packet_number}")
+  paint.rule(edit page, 1)
+  for row, line in envelope { page.put(2, 3 + row, line, soil) }
+  page.put(6, 8, "harvest  {number}", muted)
+
+  paint.paragraph(edit page, text_column, 3, text_width, [household_news(ended)])
+  paint.paragraph(edit page, text_column, 6, text_width, [run(crossing_news(ended, number - 1))])
+  for wanted in Trait.all { draw_trait(edit page, 10 + Int(wanted), wanted, ended, sown) }
+
+  left = variety(sown)
+  page.put_row(text_column, 14, [
+    run("Variety    ", strong),
+    run("{left} of {all_variants.size}", if left < min_variety { bad } else { plain }),
+    run(", and the library wants {min_variety}.", muted),
+  ])
+  paint.paragraph(edit page, text_column, 15, text_width, [loss_news(lost_between(ended, sown))])
+  page.put(text_column, 20, forecast(game), strong)
+}
+
+fn household_news(ended: Season) -> Run {
+  if ended.is_hungry() {
+    short = (meals_needed - ended.food()).with_noun("meal", "meals")
+    return run("The household went hungry, {short} short. Next time, they'll eat the seed.", bad)
+  }
+
+  left = ended.leftovers().with_noun("meal", "meals")
+  run("The household was fed, with {left} left in the pantry.", good)
+}
+
+fn crossing_news(ended: Season, generation: Size) -> Text {
+  var names = List<Text>()
+  for at, plant in ended.plants {
+    if plant.fate is :spared { names.push(plant_name(generation, at)) }
+  }
+
+  "The bees crossed {listed(names)}."
+}
+
+fn draw_trait(edit page: Frame, row: Int, wanted: Trait, ended: Season, sown: Season) {
+  style = paint.trait_style(wanted)
+  total = total_score(sown, wanted)
+  change = total - total_score(ended, wanted)
+  page.put(text_column, row, wanted.title, Style { ..style, bold: true })
+  page.put_row(
+    text_column + 11,
+    row,
+    bar((total + packet_size / 2) / packet_size, max_score, style),
+  )
+  paint.put_right(edit page, text_column + 31, row, average(total), plain)
+  page.put(text_column + 33, row, change_in_average(change), paint.change_style(change))
+}
+
+// Hidden variants aren't named until the game is over.
+fn loss_news(lost: [Variant]) -> Run {
+  if lost.is_empty() { return run("No variant died out this year.", good) }
+  var names = lost.filter(variant => not variant.gene.is_hidden()).map(seen => "{seen.title()}")
+  hidden = lost.size - names.size
+  if hidden > 0 {
+    names.push(hidden.with_noun("hidden variant", "hidden variants"))
+  }
+
+  run("Gone for good: {listed(names)}.", caution)
+}
+
+fn forecast(game: Game) -> Text {
+  if game.stage() is :returned { return "The packet is due back at the library." }
+  "The almanac says to expect {weather_name(game.current().threat)}."
+}
