@@ -2,7 +2,7 @@
 import ./game { Game, PacketNumber }
 import ./sight { Lens }
 
-pub type Screen = garden | winter
+pub type Screen = garden | winter | verdict
 
 pub data App { game: Game, screen: Screen = :garden, lens: Lens = Lens() }
 
@@ -11,7 +11,11 @@ pub fn App.new(packet_number: PacketNumber) -> App { App { game: Game.new(packet
 pub fn App.end_season(edit self) {
   @game.end_season()
   @lens = Lens()
-  if @game.stage() is not :failed(_) { @screen = :winter }
+  @screen = if @game.stage() is :failed(_) { :verdict } else { :winter }
+}
+
+pub fn App.end_winter(edit self) {
+  @screen = if @game.stage() is :returned { :verdict } else { :garden }
 }
 
 // A number that's short enough to remember, or to pass to a friend.

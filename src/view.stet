@@ -1,9 +1,10 @@
 // Which screen is shown, and what each key does there.
 import extra/term_ui as ui
 import extra/tui { Frame }
-import ./app { App }
+import ./app { App, any_packet }
 import ./garden_screen
 import ./paint { page_columns, page_rows }
+import ./verdict_screen
 import ./winter_screen
 
 // This runs again after every key, so change the state only inside a handler.
@@ -30,13 +31,15 @@ fn draw(edit page: Frame, app: App) {
   match app.screen {
     :garden => garden_screen.draw(edit page, app.game, app.lens)
     :winter => winter_screen.draw(edit page, app.game)
+    :verdict => verdict_screen.draw(edit page, app.game)
   }
 }
 
 fn handle_keys(edit app: App) {
   match app.screen {
     :garden => garden_keys(edit app)
-    :winter => if ui.is_pressed(:enter, help: "go on to spring") { app.screen = :garden }
+    :winter => if ui.is_pressed(:enter, help: "go on to spring") { app.end_winter() }
+    :verdict => ending_keys(edit app)
   }
 }
 
@@ -53,4 +56,9 @@ fn garden_keys(edit app: App) {
     :harvested => if ui.is_pressed(:enter, help: "gather the seed") { app.end_season() }
     :returned | :failed(_) => {}
   }
+}
+
+fn ending_keys(edit app: App) {
+  if ui.is_pressed(:char('n'), help: "new packet") { app = App.new(any_packet()) }
+  if ui.is_pressed(:char('r'), help: "retry") { app = App.new(app.game.packet_number) }
 }

@@ -1,5 +1,7 @@
 // A Session runs the view with no terminal.
+import ./gardeners { keep_best }
 import ./genes { all_variants }
+import ./verdict { judge }
 
 type Player { app: App, session: ui.Session }
 
@@ -93,4 +95,39 @@ test "winter names just the visible variants that died out" (number: u16) {
     is_lost = not player.app.game.current().has(variant)
     expect screen.contains(variant.title()) == (is_lost and not variant.gene.is_hidden())
   }
+}
+
+// Plays to the end, sparing up to so many of each season's best plants.
+fn Player.finish(edit self, keeping: Int) -> Text {
+  while @app.screen is not :verdict {
+    _ = @press(match (@app.screen, @app.game.stage()) {
+      (:garden, :choosing(at)) => if keep_best(@app.game, at, keeping) is :eat { "e" } else { "s" }
+      else => "\r"
+    })
+  }
+
+  @press("")
+}
+
+test "the letter gives the verdict, and marks a term as missed only if it's a refusal" {
+  var player = Player(each(1..=6))
+  screen = player.finish(keeping: each(3, 16))
+  game = player.app.game
+  verdict = judge(game.seasons[0], game.seasons[8])
+  expect screen.contains(verdict.name.upper_ascii())
+  expect screen.contains("✗") == (verdict is :refused)
+}
+
+test "the letter explains a game that ended early" {
+  var hungry = Player(1), greedy = Player(1)
+  expect hungry.press(("s".repeat(16) + "\r\r").repeat(2)).contains("second hungry winter")
+  expect greedy.press("e".repeat(16) + "\r").contains("It takes two flowering beets")
+}
+
+test "r starts the same packet again, and n another" {
+  var player = Player(123_456)
+  _ = player.finish(keeping: 3)
+  key = each("r", "n")
+  expect player.press(key).contains("Season 1 of 8")
+  expect (player.app.game.packet_number == 123_456) == (key == "r")
 }
