@@ -1,10 +1,18 @@
 // The state of the interface around a game.
+import ./breeding { packet_size }
 import ./game { Game, PacketNumber }
+import ./history { Place }
 import ./sight { Lens }
 
-pub type Screen = garden | winter | verdict
+pub type Screen = garden | winter | verdict | family
 
-pub data App { game: Game, screen: Screen = :garden, lens: Lens = Lens() }
+pub data App {
+  game: Game,
+  screen: Screen = :garden,
+  lens: Lens = Lens(),
+  // The plant whose family the chart traces.
+  chosen: Place = Place { generation: 0, at: 0 },
+}
 
 pub fn App.new(packet_number: PacketNumber) -> App { App { game: Game.new(packet_number) } }
 
@@ -16,6 +24,19 @@ pub fn App.end_season(edit self) {
 
 pub fn App.end_winter(edit self) {
   @screen = if @game.stage() is :returned { :verdict } else { :garden }
+}
+
+pub fn App.open_family_chart(edit self) {
+  @screen = :family
+  @chosen = Place { generation: @game.seasons.size - 1, at: 0 }
+}
+
+// The cursor stops at the chart's edges.
+pub fn App.move_on_chart(edit self, down: Int, right: Int) {
+  @chosen = Place {
+    generation: (@chosen.generation + down).clamp(0, @game.seasons.size - 1),
+    at: (@chosen.at + right).clamp(0, packet_size - 1),
+  }
 }
 
 // A number that's short enough to remember, or to pass to a friend.

@@ -1,4 +1,4 @@
-// What changed from one generation to another, for the winter report and the family chart.
+// What changed between generations, and who descends from whom.
 import ./genes { Variant, all_variants }
 import ./season { Season }
 
@@ -9,4 +9,43 @@ pub fn lost_between(earlier: Season, later: Season) -> List<Variant> {
   }
 
   all_variants.filter(variant => earlier.has(variant) and not later.has(variant))
+}
+
+// A plant's place on the family chart. The borrowed packet is generation 0.
+pub data Place { generation: Size, at: Size }
+
+fn parents_of(seasons: [Season], child: Place) -> List<Place> {
+  parents = seasons[child.generation].plants[child.at].seed.parents else return []
+  generation = child.generation - 1
+  [Place { generation, at: parents.mother }, Place { generation, at: parents.father }]
+}
+
+pub data Link { parent: Place, child: Place }
+
+// Every link from the chosen plant up to its ancestors, and down to its descendants.
+pub fn family_links(seasons: [Season], chosen: Place) -> List<Link> {
+  var links = List<Link>(), ancestors = Set.of([chosen]), descendants = Set.of([chosen])
+  for generation in reverse 0..=chosen.generation {
+    for at in 0..seasons[generation].plants.size {
+      child = Place { generation, at }
+      if not ancestors.has(child) { continue }
+      for parent in parents_of(seasons, child) {
+        ancestors.add(parent)
+        links.push(Link { parent, child })
+      }
+    }
+  }
+
+  for generation in chosen.generation + 1..seasons.size {
+    for at in 0..seasons[generation].plants.size {
+      child = Place { generation, at }
+      for parent in parents_of(seasons, child) {
+        if not descendants.has(parent) { continue }
+        descendants.add(child)
+        links.push(Link { parent, child })
+      }
+    }
+  }
+
+  links
 }

@@ -8,3 +8,25 @@ test "the yearly losses add up to the whole loss, with none counted twice" (numb
   expect Set.of(lost).size == lost.size
   expect lost.size == 36 - variety(seasons[seasons.size - 1])
 }
+
+fn is_in_line(seasons: [Season], elder: Place, younger: Place) -> Bool {
+  elder == younger or parents_of(seasons, younger).any(parent => is_in_line(seasons, elder, parent))
+}
+
+test "a family has just the links that lead to or from its plant" {
+  seasons = play(1, (game, at) => keep_best(game, at, 6)).seasons[..5]
+  chosen = Place { generation: each(0, 2, 4), at: each(0..16) }
+  var expected = Set<Link>()
+  for generation in 0..seasons.size {
+    for at in 0..16 {
+      child = Place { generation, at }
+      for parent in parents_of(seasons, child) {
+        if is_in_line(seasons, child, chosen) or is_in_line(seasons, chosen, parent) {
+          expected.add(Link { parent, child })
+        }
+      }
+    }
+  }
+
+  expect Set.of(family_links(seasons, chosen)) == expected
+}

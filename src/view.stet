@@ -2,6 +2,7 @@
 import extra/term_ui as ui
 import extra/tui { Frame }
 import ./app { App, any_packet }
+import ./family_screen
 import ./garden_screen
 import ./paint { page_columns, page_rows }
 import ./verdict_screen
@@ -32,6 +33,7 @@ fn draw(edit page: Frame, app: App) {
     :garden => garden_screen.draw(edit page, app.game, app.lens)
     :winter => winter_screen.draw(edit page, app.game)
     :verdict => verdict_screen.draw(edit page, app.game)
+    :family => family_screen.draw(edit page, app.game, app.chosen)
   }
 }
 
@@ -39,7 +41,18 @@ fn handle_keys(edit app: App) {
   match app.screen {
     :garden => garden_keys(edit app)
     :winter => if ui.is_pressed(:enter, help: "go on to spring") { app.end_winter() }
-    :verdict => ending_keys(edit app)
+    :verdict => {
+      if ui.is_pressed(:enter, help: "family chart") { app.open_family_chart() }
+      ending_keys(edit app)
+    }
+    :family => {
+      if ui.is_pressed(:enter, help: "the letter") { app.screen = :verdict }
+      if ui.is_pressed(:up) { app.move_on_chart(-1, 0) }
+      if ui.is_pressed(:down) { app.move_on_chart(1, 0) }
+      if ui.is_pressed(:left) { app.move_on_chart(0, -1) }
+      if ui.is_pressed(:right) { app.move_on_chart(0, 1) }
+      ending_keys(edit app)
+    }
   }
 }
 

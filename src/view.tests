@@ -120,7 +120,8 @@ test "the letter gives the verdict, and marks a term as missed only if it's a re
 
 test "the letter explains a game that ended early" {
   var hungry = Player(1), greedy = Player(1)
-  expect hungry.press(("s".repeat(16) + "\r\r").repeat(2)).contains("second hungry winter")
+  expect hungry.press("s".repeat(16) + "\r\r" + "s".repeat(16) + "\r")
+    .contains("second hungry winter")
   expect greedy.press("e".repeat(16) + "\r").contains("It takes two flowering beets")
 }
 
@@ -130,4 +131,12 @@ test "r starts the same packet again, and n another" {
   key = each("r", "n")
   expect player.press(key).contains("Season 1 of 8")
   expect (player.app.game.packet_number == 123_456) == (key == "r")
+}
+
+test "the arrows move over the family chart, and stop at its edges" {
+  var player = Player(1)
+  _ = player.finish(keeping: 8)
+  expect player.press("\r").contains("Ivy, child of H")
+  expect player.press("\x1b[B" + "\x1b[C".repeat(20)).contains("Ira, child of H")
+  expect player.press("\x1b[A".repeat(20) + "\x1b[D").contains("Ava, from the library's packet")
 }
