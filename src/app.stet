@@ -4,7 +4,7 @@ import ./game { Game, PacketNumber }
 import ./history { Place }
 import ./sight { Lens }
 
-pub type Screen = garden | winter | verdict | family
+pub type Screen = garden | winter | verdict | family | variants
 
 pub data App {
   game: Game,

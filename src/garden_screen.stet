@@ -1,14 +1,14 @@
 // The main screen: the plant that's up, the row that it stands in and the household's food.
 import extra/tui { Frame, Style }
 import ./game { Game, season_count }
-import ./genes { Gene, Threat, Trait, Variant, all_variants, max_score }
+import ./genes { Gene, Threat, Trait, all_variants, max_score }
 import ./paint { bad, bar, blossom, caution, good, muted, plain, run, soil, strong }
 import ./plant { Fate, Plant }
 import ./portrait
 import ./season { Season, meals_needed, pantry_size }
 import ./sight { Lens, Scarcity, is_known, known_shields, scarcity }
 import ./verdict { total_score, variety }
-import ./words { average, parentage, plant_name, weather_name }
+import ./words { average, effect, parentage, plant_name, weather_name }
 
 const card_column = 26
 const gene_column = 45
@@ -114,10 +114,6 @@ fn draw_genes(edit page: Frame, season: Season, at: Size, lens: Lens) {
   } else if has_any_unspared {
     page.put(card_column, 16, "• None of your spared plants has this yet.", caution)
   }
-}
-
-fn effect(variant: Variant) -> Text {
-  if variant.points() > 0 { "+{variant.points()}" } else { "◆".repeat(variant.shields()) }
 }
 
 // The top and the bottom of a plot.

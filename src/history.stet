@@ -11,6 +11,11 @@ pub fn lost_between(earlier: Season, later: Season) -> List<Variant> {
   all_variants.filter(variant => earlier.has(variant) and not later.has(variant))
 }
 
+// How many copies of the variant the season's plants have between them.
+pub fn copies(season: Season, variant: Variant) -> Int {
+  season.plants.sum(plant => plant.seed.genome.pair(variant.gene).count(held => held == variant))
+}
+
 // A plant's place on the family chart. The borrowed packet is generation 0.
 pub data Place { generation: Size, at: Size }
 

@@ -1,4 +1,5 @@
 import ./gardeners { keep_best, play }
+import ./genes { Gene, variants_of }
 import ./verdict { variety }
 
 test "the yearly losses add up to the whole loss, with none counted twice" (number: u16) {
@@ -29,4 +30,14 @@ test "a family has just the links that lead to or from its plant" {
   }
 
   expect Set.of(family_links(seasons, chosen)) == expected
+}
+
+test "a gene's copies add up, and a variant has none just when it's gone" (number: u16) {
+  game = play(number, (now, at) => keep_best(now, at, 4))
+  last = game.current()
+  for gene in Gene.all {
+    expect variants_of(gene).sum(variant => copies(last, variant)) == 32
+  }
+
+  for variant in all_variants { expect (copies(last, variant) > 0) == last.has(variant) }
 }

@@ -5,6 +5,7 @@ import ./app { App, any_packet }
 import ./family_screen
 import ./garden_screen
 import ./paint { page_columns, page_rows }
+import ./variants_screen
 import ./verdict_screen
 import ./winter_screen
 
@@ -34,6 +35,7 @@ fn draw(edit page: Frame, app: App) {
     :winter => winter_screen.draw(edit page, app.game)
     :verdict => verdict_screen.draw(edit page, app.game)
     :family => family_screen.draw(edit page, app.game, app.chosen)
+    :variants => variants_screen.draw(edit page, app.game)
   }
 }
 
@@ -46,11 +48,15 @@ fn handle_keys(edit app: App) {
       ending_keys(edit app)
     }
     :family => {
-      if ui.is_pressed(:enter, help: "the letter") { app.screen = :verdict }
+      if ui.is_pressed(:enter, help: "every variant") { app.screen = :variants }
       if ui.is_pressed(:up) { app.move_on_chart(-1, 0) }
       if ui.is_pressed(:down) { app.move_on_chart(1, 0) }
       if ui.is_pressed(:left) { app.move_on_chart(0, -1) }
       if ui.is_pressed(:right) { app.move_on_chart(0, 1) }
+      ending_keys(edit app)
+    }
+    :variants => {
+      if ui.is_pressed(:enter, help: "the letter") { app.screen = :verdict }
       ending_keys(edit app)
     }
   }

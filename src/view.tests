@@ -140,3 +140,13 @@ test "the arrows move over the family chart, and stop at its edges" {
   expect player.press("\x1b[B" + "\x1b[C".repeat(20)).contains("Ira, child of H")
   expect player.press("\x1b[A".repeat(20) + "\x1b[D").contains("Ava, from the library's packet")
 }
+
+test "the last page marks every variant that was lost, and leads back to the letter" {
+  var player = Player(1)
+  _ = player.finish(keeping: 3)
+  screen = player.press("\r\r")
+  expect all_variants.all(variant => screen.contains(variant.title()))
+  expect screen.count("· lost")
+    == all_variants.count(variant => not player.app.game.current().has(variant))
+  expect player.press("\r").contains("A letter from the seed library")
+}

@@ -1,6 +1,6 @@
 // The names and phrases that more than one screen uses.
 import ./breeding { packet_size }
-import ./genes { Threat }
+import ./genes { Threat, Variant }
 import ./plant { Plant }
 
 // Each generation has its own initial, so a name says which season a plant grew in.
@@ -32,6 +32,11 @@ pub table weather_name(threat: Threat?) -> Str {
   some(:drought) => "a dry year"
   some(:rust)    => "rust blight"
   some(:mildew)  => "mildew blight"
+}
+
+// What one copy of a variant gives: points, or shields.
+pub fn effect(variant: Variant) -> Text {
+  if variant.points() > 0 { "+{variant.points()}" } else { "◆".repeat(variant.shields()) }
 }
 
 // A row's total as an average for one plant, such as "6.5".
