@@ -1,20 +1,36 @@
 // The state of the interface around a game.
 import ./breeding { packet_size }
-import ./game { Game, PacketNumber }
+import ./game { Failure, Game, PacketNumber }
 import ./history { Place }
+import ./season { Choice }
 import ./sight { Lens }
 
 pub type Screen = garden | winter | verdict | family | variants
 
+// Something that the player has to confirm, since it would end the game.
+pub type Question = really_choose(Choice, Failure) | really_quit
+
 pub data App {
   game: Game,
   screen: Screen = :garden,
+  question: Question? = none,
   lens: Lens = Lens(),
   // The plant whose family the chart traces.
   chosen: Place = Place { generation: 0, at: 0 },
 }
 
 pub fn App.new(packet_number: PacketNumber) -> App { App { game: Game.new(packet_number) } }
+
+// Eats or spares the plant that's up, but asks first if that's the choice that would lose the game.
+pub fn App.choose(edit self, choice: Choice) {
+  var after = copy @game
+  after.decide(choice)
+  if @game.certain_failure() is none and after.certain_failure() is some(failure) {
+    @question = :really_choose(choice, failure)
+  } else {
+    @game = after
+  }
+}
 
 pub fn App.end_season(edit self) {
   @game.end_season()
@@ -24,6 +40,15 @@ pub fn App.end_season(edit self) {
 
 pub fn App.end_winter(edit self) {
   @screen = if @game.stage() is :returned { :verdict } else { :garden }
+}
+
+pub fn App.has_progress_to_lose(self) -> Bool {
+  match @game.stage() {
+    :choosing(at) => at > 0 or @game.seasons.size > 1
+    :harvested => true
+    // The last winter's report comes before the verdict.
+    :returned | :failed(_) => @screen is :winter
+  }
 }
 
 pub fn App.open_family_chart(edit self) {

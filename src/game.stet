@@ -1,13 +1,10 @@
 // A whole loan, from the borrowed packet to the one that's returned.
 import random { Rng }
-import ./breeding { borrow_packet, is_bred_from, packet_size, save_seed }
+import ./breeding { borrow_packet, is_bred_from, min_parents, packet_size, save_seed }
 import ./genes { Threat, Variant }
-import ./season { Choice, Season, pantry_size }
+import ./season { Choice, Season, meals_needed, pantry_size }
 
 pub const season_count = 8
-
-// In its second hungry winter, the household eats the seed.
-pub const fatal_hungry_winters = 2
 
 // The same number always gives the same packet and the same weather.
 pub type PacketNumber = Int where it >= 0
@@ -73,9 +70,17 @@ pub fn Game.stage(self) -> Stage {
   if @current().next_up() is some(at) { :choosing(at) } else { :harvested }
 }
 
-// How many of the first `count` seasons ended in a hungry winter.
-pub fn Game.hungry_winters(self, count: Size) -> Size {
-  @seasons[..count].count(season => season.is_hungry())
+// The failure that this season will end in, whatever is done with the plants that are left.
+pub fn Game.certain_failure(self) -> Failure? {
+  season = @current()
+  if season.count(:spared) + season.count(:waiting) < min_parents { return :too_few_parents }
+  cannot_be_fed = season.food() + season.meals_in_the_ground() < meals_needed
+  if cannot_be_fed and @is_last_chance() { :seed_eaten } else { none }
+}
+
+// The household puts up with one hungry winter. In a second, it eats the seed.
+pub fn Game.is_last_chance(self) -> Bool {
+  @seasons[..@seasons.size - 1].any(season => season.is_hungry())
 }
 
 pub fn Game.decide(edit self, choice: Choice) {
@@ -92,7 +97,12 @@ pub fn Game.end_season(edit self) {
 
   claim @seasons[..old @seasons.size] == old @seasons
 
-  // The game always moves on, and the next season gets only the meals that weren't needed.
+  // The game is lost only for want of parents, or to a second hungry winter.
+  claim (@stage() is :failed(_))
+    == ((old self).current().count(:spared) < 2
+      or ((old self).current().is_hungry() and (old self).is_last_chance()))
+
+  // Otherwise it moves on, and the next season gets only the meals that weren't needed.
   claim @stage() is :failed(_)
     or (@seasons.size == old @seasons.size + 1
       and @current().pantry == (old self).current().leftovers())
@@ -103,7 +113,7 @@ pub fn Game.end_season(edit self) {
     return
   }
 
-  if @hungry_winters(@seasons.size) >= fatal_hungry_winters {
+  if ended.is_hungry() and @is_last_chance() {
     @failure = :seed_eaten
     return
   }

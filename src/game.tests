@@ -53,3 +53,21 @@ test "variety only ever shrinks" (number: PacketNumber) {
     expect game.seasons.map(season => not season.has(variant)).is_sorted()
   }
 }
+
+test "a failure is called certain only if it comes, and never comes unannounced" (
+  number: PacketNumber,
+  appetite: u8,
+) {
+  var rng = random.new(number), game = Game.new(number), is_announced = false
+  while game.stage() is :choosing(_) | :harvested {
+    if is_announced { expect game.certain_failure() is not none }
+    is_announced = game.certain_failure() is not none
+    if game.stage() is :harvested {
+      announced = game.certain_failure()
+      game.end_season()
+      expect announced == if game.stage() is :failed(failure) { some(failure) } else { none }
+    } else {
+      game.decide(if rng.below(256) < appetite { :eat } else { :spare })
+    }
+  }
+}

@@ -8,7 +8,7 @@ import ./portrait
 import ./season { Season, meals_needed, pantry_size }
 import ./sight { Lens, Scarcity, is_known, known_shields, scarcity }
 import ./verdict { total_score, variety }
-import ./words { average, effect, parentage, plant_name, weather_name }
+import ./words { average, effect, listed, parentage, plant_name, weather_name }
 
 const card_column = 26
 const gene_column = 45
@@ -109,7 +109,7 @@ fn draw_genes(edit page: Frame, season: Season, at: Size, lens: Lens) {
   }
 
   if not last_of.is_empty() {
-    names = if last_of.size > 3 { "{last_of.size} variants" } else { last_of.join(", ") }
+    names = if last_of.size > 2 { "{last_of.size} variants" } else { listed(last_of) }
     page.put(card_column, 16, "! Eat it and you lose {names} for good.", bad)
   } else if has_any_unspared {
     page.put(card_column, 16, "• None of your spared plants has this yet.", caution)
@@ -151,7 +151,7 @@ fn draw_household(edit page: Frame, game: Game) {
       + bar(season.leftovers(), pantry_size, good)
       + [run(" {food} of {meals_needed} needed")],
   )
-  if game.hungry_winters(game.seasons.size - 1) > 0 {
+  if game.is_last_chance() and season.is_hungry() {
     paint.put_right(edit page, paint.page_columns - 1, 20, "Last chance!", bad)
   }
 

@@ -1,7 +1,7 @@
 // Which screen is shown, and what each key does there.
 import extra/term_ui as ui
 import extra/tui { Frame }
-import ./app { App, any_packet }
+import ./app { App, Question, any_packet }
 import ./family_screen
 import ./garden_screen
 import ./paint { page_columns, page_rows }
@@ -23,9 +23,14 @@ pub fn show(edit app: App) {
     ui.column(padding: margins, () => {
       ui.canvas(height: :fixed(page_rows), (edit page) => draw(edit page, app))
       handle_keys(edit app)
-      if ui.is_pressed(:char('q'), help: "quit") { ui.quit() }
+      if ui.is_pressed(:char('q'), help: "quit") {
+        if app.has_progress_to_lose() { app.question = :really_quit } else { ui.quit() }
+      }
+
       ui.row(padding: (1, 0), () => ui.key_help())
     })
+
+    if app.question is some(question) { ask(edit app, question) }
   })
 }
 
@@ -65,8 +70,8 @@ fn handle_keys(edit app: App) {
 fn garden_keys(edit app: App) {
   match app.game.stage() {
     :choosing(at) => {
-      if ui.is_pressed(:char('e'), help: "eat it") { app.game.decide(:eat) }
-      if ui.is_pressed(:char('s'), help: "spare it to flower") { app.game.decide(:spare) }
+      if ui.is_pressed(:char('e'), help: "eat it") { app.choose(:eat) }
+      if ui.is_pressed(:char('s'), help: "spare it to flower") { app.choose(:spare) }
       if app.lens.can_examine(at)
           and ui.is_pressed(:char('l'), help: "lens ({app.lens.looks_left()} left)") {
         app.lens.examine(at)
@@ -80,4 +85,26 @@ fn garden_keys(edit app: App) {
 fn ending_keys(edit app: App) {
   if ui.is_pressed(:char('n'), help: "new packet") { app = App.new(any_packet()) }
   if ui.is_pressed(:char('r'), help: "retry") { app = App.new(app.game.packet_number) }
+}
+
+table warning(question: Question) -> Str {
+  :really_choose(_, :too_few_parents) => "It takes two plants to set seed. If you eat this one, the strain ends here."
+  :really_choose(_, :seed_eaten)      => "If you spare this one, the household will go hungry again, and eat the seed."
+  :really_quit                        => "If you quit now, this garden won't be saved."
+}
+
+fn ask(edit app: App, question: Question) {
+  ui.dialog("question", "Are you sure?", gap: 1, () => {
+    ui.text(warning(question))
+    if ui.is_pressed(:char('y'), help: "yes") {
+      app.question = none
+      match question {
+        :really_choose(choice, _) => app.game.decide(choice)
+        :really_quit => ui.quit()
+      }
+    }
+
+    if ui.is_pressed(:char('n'), help: "no") or ui.is_pressed(:escape) { app.question = none }
+    ui.key_help()
+  })
 }

@@ -101,6 +101,7 @@ test "winter names just the visible variants that died out" (number: u16) {
 fn Player.finish(edit self, keeping: Int) -> Text {
   while @app.screen is not :verdict {
     _ = @press(match (@app.screen, @app.game.stage()) {
+      _ if @app.question is not none => "y"
       (:garden, :choosing(at)) => if keep_best(@app.game, at, keeping) is :eat { "e" } else { "s" }
       else => "\r"
     })
@@ -120,9 +121,9 @@ test "the letter gives the verdict, and marks a term as missed only if it's a re
 
 test "the letter explains a game that ended early" {
   var hungry = Player(1), greedy = Player(1)
-  expect hungry.press("s".repeat(16) + "\r\r" + "s".repeat(16) + "\r")
+  expect hungry.press("s".repeat(16) + "\r\r" + "sy".repeat(16) + "\r")
     .contains("second hungry winter")
-  expect greedy.press("e".repeat(16) + "\r").contains("It takes two flowering beets")
+  expect greedy.press("ey".repeat(16) + "\r").contains("It takes two flowering beets")
 }
 
 test "r starts the same packet again, and n another" {
@@ -149,4 +150,28 @@ test "the last page marks every variant that was lost, and leads back to the let
   expect screen.count("· lost")
     == all_variants.count(variant => not player.app.game.current().has(variant))
   expect player.press("\r").contains("A letter from the seed library")
+}
+
+test "a held key can't eat the last two parents" {
+  var player = Player(1)
+  expect player.press("e".repeat(30) + "\r").contains("It takes two plants to set seed.")
+  expect player.press(each("n", "\x1b")).contains("0 spared. 2 still in the ground")
+  expect player.press("ss\r").contains("The bees crossed Ava and Aziz.")
+}
+
+test "nor can one starve the household" {
+  var player = Player(1)
+  _ = player.press("s".repeat(16) + "\r\r")
+  expect player.press("s".repeat(30)).contains("If you spare this one")
+  expect player.press("n" + "e".repeat(16) + "\r").contains("The household was fed")
+}
+
+test "q asks first, unless there's nothing to lose" {
+  var fresh = Player(1), busy = Player(1), done = Player(1)
+  _ = fresh.press("q")
+  expect busy.press("eq").contains("won't be saved") and not busy.session.has_quit()
+  _ = busy.press("y")
+  _ = done.finish(keeping: 3)
+  _ = done.press("q")
+  expect fresh.session.has_quit() and busy.session.has_quit() and done.session.has_quit()
 }
