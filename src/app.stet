@@ -13,6 +13,8 @@ pub type Question = really_choose(Choice, Failure) | really_quit
 pub data App {
   game: Game,
   screen: Screen = :garden,
+  // The rules cover the screen, which comes back as it was.
+  is_reading_rules: Bool = false,
   question: Question? = none,
   lens: Lens = Lens(),
   // The plant whose family the chart traces.

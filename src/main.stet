@@ -36,6 +36,7 @@ fn run_on_screen(edit app: App) -> ui.Ending {
 fn main() -> u8 {
   options = cli.read<Options>("save-seed") catch e { return cli.report(e) }
   var app = App.new(options.packet else any_packet())
+  app.is_reading_rules = true
   ending = run_on_screen(edit app) catch e {
     return io.report(1, "save-seed: can't use the terminal: {e}")
   }

@@ -13,10 +13,10 @@ with Env = FakeEnv.new(),
 test "q quits, and the terminal is put back" {
   // If the q were lost, the program would rightly keep running.
   run_as_written()
-  Stdin.after(1s, "e")
-  Stdin.after(2s, "qy")
+  Stdin.after(1s, "\r")
+  Stdin.after(2s, "eqy")
   expect main() == 0 and Terminal.mode is :normal
-  expect Stdout.out.contains("Season 1 of 8")
+  expect Stdout.out.contains("Save Seed or Eat It") and Stdout.out.contains("Flavor")
 }
 
 test "Ctrl-C isn't a success" {

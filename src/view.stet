@@ -5,6 +5,7 @@ import ./app { App, Question, any_packet }
 import ./family_screen
 import ./garden_screen
 import ./paint { page_columns, page_rows }
+import ./rules_screen
 import ./variants_screen
 import ./verdict_screen
 import ./winter_screen
@@ -35,6 +36,7 @@ pub fn show(edit app: App) {
 }
 
 fn draw(edit page: Frame, app: App) {
+  if app.is_reading_rules { return rules_screen.draw(edit page, app.game.packet_number) }
   match app.screen {
     :garden => garden_screen.draw(edit page, app.game, app.lens)
     :winter => winter_screen.draw(edit page, app.game)
@@ -45,6 +47,14 @@ fn draw(edit page: Frame, app: App) {
 }
 
 fn handle_keys(edit app: App) {
+  if app.is_reading_rules {
+    if ui.is_pressed(:enter, help: "play") or ui.is_pressed(:escape) {
+      app.is_reading_rules = false
+    }
+
+    return
+  }
+
   match app.screen {
     :garden => garden_keys(edit app)
     :winter => if ui.is_pressed(:enter, help: "go on to spring") { app.end_winter() }
@@ -65,6 +75,8 @@ fn handle_keys(edit app: App) {
       ending_keys(edit app)
     }
   }
+
+  if ui.is_pressed(:char('?'), help: "rules") { app.is_reading_rules = true }
 }
 
 fn garden_keys(edit app: App) {

@@ -175,3 +175,10 @@ test "q asks first, unless there's nothing to lose" {
   _ = done.press("q")
   expect fresh.session.has_quit() and busy.session.has_quit() and done.session.has_quit()
 }
+
+test "? shows all of the rules, and the garden waits behind them" {
+  var player = Player(1)
+  garden = player.press("es")
+  expect player.press("?es").contains("you'll lose both.")
+  expect player.press("\r") == garden
+}
