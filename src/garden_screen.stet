@@ -1,5 +1,6 @@
 // The main screen: the plant that's up, the row that it stands in and the household's food.
 import extra/tui { Frame, Style }
+import ./breeding { min_parents }
 import ./game { Game, season_count }
 import ./genes { Gene, Threat, Trait, all_variants, max_score }
 import ./paint { bad, bar, blossom, caution, good, muted, plain, run, soil, strong }
@@ -16,14 +17,14 @@ const plot_width = 5
 
 pub fn draw(edit page: Frame, game: Game, lens: Lens) {
   draw_header(edit page, game)
+  draw_row(edit page, game.current())
   if game.stage() is :choosing(at) {
     draw_card(edit page, game, at)
     draw_genes(edit page, game.current(), at, lens)
   } else {
-    page.put(card_column, 8, "That's the whole row. Winter is coming.", strong)
+    draw_flowering(edit page, game.current(), game.seasons.size - 1)
   }
 
-  draw_row(edit page, game.current())
   draw_household(edit page, game)
   draw_shields(edit page, game.current(), lens)
 }
@@ -139,9 +140,38 @@ fn draw_row(edit page: Frame, season: Season) {
   }
 }
 
+// Once the row is decided, the spared plants send up their stalks. Neighbors differ in height, so
+// that their names don't collide.
+fn draw_flowering(edit page: Frame, season: Season, generation: Size) {
+  news = if season.count(:spared) < min_parents {
+    "There aren't two plants to cross."
+  } else {
+    "The plants that you spared are in flower, and the bees are busy."
+  }
+
+  page.put((paint.page_columns - news.size) / 2, 4, news, strong)
+  for at, plant in season.plants {
+    if plant.fate is not :spared { continue }
+    column = 1 + plot_width * at
+    top = 8 + 4 * (at % 2)
+    name = plant_name(generation, at)
+    page.put(column + 1 - name.size / 2, top - 1, name, plain)
+    for row, flowers in [" ✿ ", "✿✿✿", "✿✿✿"] { page.put(column, top + row, flowers, blossom) }
+    for row in top + 3..18 {
+      page.put(column, row, if row % 3 == 1 { "╰┼╯" } else { " │ " }, good)
+    }
+  }
+}
+
 fn draw_household(edit page: Frame, game: Game) {
   season = game.current()
   food = season.food()
+  tally = if season.is_hungry() {
+    "{food} of {meals_needed} needed"
+  } else {
+    "enough, and {season.leftovers()} will keep"
+  }
+
   page.put_row(
     1,
     20,
@@ -149,7 +179,7 @@ fn draw_household(edit page: Frame, game: Game) {
       + bar(food, meals_needed, if season.is_hungry() { caution } else { good })
       + [run("│", muted)]
       + bar(season.leftovers(), pantry_size, good)
-      + [run(" {food} of {meals_needed} needed")],
+      + [run(" {tally}")],
   )
   if game.is_last_chance() and season.is_hungry() {
     paint.put_right(edit page, paint.page_columns - 1, 20, "Last chance!", bad)

@@ -1,7 +1,9 @@
 // Gardeners who play whole games, for the other tests.
 import ./game { Game }
-import ./genes { Trait }
+import ./genes { Gene, Trait, all_variants }
 import ./season { Choice, meals_needed }
+import ./sight { scarcity }
+import ./verdict { total_score }
 
 // Plays until the game is over. `choose` is given the position of the plant that's up.
 pub fn play(packet_number: Int, choose: fn(Game, Size) -> Choice) -> Game {
@@ -41,4 +43,31 @@ pub fn keep_best(game: Game, at: Size, count: Int) -> Choice {
   }
 
   if kept.has(at) { :spare } else { :eat }
+}
+
+// Goes only by what the screen shows, and never uses the lens. It weighs a plant's looks against
+// its scarce variants and its shields, and gets less choosy as it falls behind on parents.
+pub fn careful(game: Game, at: Size) -> Choice {
+  season = game.current()
+  plant = season.plants[at]
+  genome = plant.seed.genome
+  (spared, waiting) = (season.count(:spared), season.count(:waiting))
+  if spared + waiting <= 2 { return :spare }
+  if season.is_hungry()
+      and season.food() + season.meals_in_the_ground() - plant.meals() < meals_needed {
+    return :eat
+  }
+
+  looks = Trait.all.sum(wanted => genome.score(wanted) - total_score(season, wanted) / 16)
+  last_copies = all_variants.count(variant => {
+    genome.carries(variant) and scarcity(variant, season) == :last_carrier
+  })
+
+  shields = if season.threat is some(threat) { 2 * min(genome.shields(threat), 2) - 2 } else { 0 }
+  softness = Trait.all.sum(wanted => genome.score(wanted))
+    - Gene.all
+      .filter(gene => not gene.is_hidden())
+      .sum(gene => genome.pair(gene).sum(variant => variant.points()))
+  behind = (spared + season.count(:eaten)) * 2 / 3 - spared
+  if looks + 4 * last_copies + shields - 2 * softness + behind >= -2 { :spare } else { :eat }
 }

@@ -1,5 +1,5 @@
 import random
-import ./gardeners { keep_best, play }
+import ./gardeners { careful, keep_best, play }
 import ./genes { Genome, Strand }
 import ./plant { Seed }
 
@@ -63,4 +63,10 @@ test "keeping only the best three plants never makes a healthy strain" {
 
 test "keeping all that the household can spare often does, and improves it too" {
   expect verdicts_when_keeping(16).count(verdict => verdict is :prized | :heirloom) >= 15
+}
+
+test "a careful gardener, who sees only what the screen shows, usually earns an honor" {
+  games = List.filled_by(60, number => play(number, careful))
+  expect games.all(game => game.stage() is :returned)
+  expect games.count(game => judge(game.seasons[0], game.current()) is :prized | :heirloom) >= 36
 }

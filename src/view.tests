@@ -182,3 +182,10 @@ test "? shows all of the rules, and the garden waits behind them" {
   expect player.press("?es").contains("you'll lose both.")
   expect player.press("\r") == garden
 }
+
+test "the spared plants flower at the end of the row" {
+  var player = Player(1)
+  screen = player.press("eeee" + "s".repeat(12))
+  expect screen.contains("the bees are busy") and screen.contains("enough, and 4 will keep")
+  expect screen.contains("Alma") and not screen.contains("Agnes")
+}
