@@ -26,7 +26,7 @@ pub fn App.new(packet_number: PacketNumber) -> App { App { game: Game.new(packet
 // Eats or spares the plant that's up, but asks first if that's the choice that would lose the game.
 pub fn App.choose(edit self, choice: Choice) {
   var after = copy @game
-  after.decide(choice)
+  after.decide(choice)  // allow(slow-guard): it looks at one row, once for each key
   if @game.certain_failure() is none and after.certain_failure() is some(failure) {
     @question = :really_choose(choice, failure)
   } else {
@@ -35,7 +35,7 @@ pub fn App.choose(edit self, choice: Choice) {
 }
 
 pub fn App.end_season(edit self) {
-  @game.end_season()
+  @game.end_season()  // allow(slow-guard): it looks at one row, once a season
   @lens = Lens()
   @screen = if @game.stage() is :failed(_) { :verdict } else { :winter }
 }

@@ -15,7 +15,7 @@ data Options {
   packet: PacketNumber?,  // borrow the packet with this number, and not a random one
 }
 
-Options is cli.Cli { packet as "--packet NUMBER" }
+Options is cli.Cli { packet as "PACKET" }
 
 // How long the program has to finish after a signal such as SIGTERM.
 const time_to_stop = 5s

@@ -36,3 +36,15 @@ test "it says so if there's no terminal" {
   Terminal.attached = false
   expect main() == 1 and Log.lines.any(line => line.contains("can't use the terminal"))
 }
+
+test "a number on the command line chooses the packet" {
+  run_as_written()
+  Env.arguments = ["4321"]
+  Stdin.after(1s, "q")
+  expect main() == 0 and Stdout.out.contains("4321")
+}
+
+test "a packet's number has to be a whole number from 0 up" {
+  Env.arguments = [each("-1", "beet", "1.5", "99999999999999999999")]
+  expect main() == 2 and Terminal.mode is :normal
+}

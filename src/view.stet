@@ -111,6 +111,7 @@ fn ask(edit app: App, question: Question) {
     if ui.is_pressed(:char('y'), help: "yes") {
       app.question = none
       match question {
+        // allow(slow-guard): it looks at one row, once for each key
         :really_choose(choice, _) => app.game.decide(choice)
         :really_quit => ui.quit()
       }

@@ -1,4 +1,5 @@
 // A Session runs the view with no terminal.
+import random
 import ./gardeners { keep_best }
 import ./genes { all_variants }
 import ./verdict { judge }
@@ -188,4 +189,28 @@ test "the spared plants flower at the end of the row" {
   screen = player.press("eeee" + "s".repeat(12))
   expect screen.contains("the bees are busy") and screen.contains("enough, and 4 will keep")
   expect screen.contains("Alma") and not screen.contains("Agnes")
+}
+
+test "no run of keys breaks a screen, or changes a choice that was made" (number: u16, luck: u16) {
+  var player = Player(number), rng = random.new(luck)
+  for _ in 0..250 {
+    before = copy player.app.game
+    key = rng.choice<Str>(["e", "s", "e", "s", "\r", "\r", "l", "y", "?", "\x1b[A", "\x1b[C"])
+      else panic("no keys")
+    _ = player.press(key)
+    after = player.app.game
+    for generation, season in before.seasons {
+      for at, plant in season.plants {
+        is_being_chosen = key is "e" | "s" | "y"
+          and generation == before.seasons.size - 1
+          and before.stage() == :choosing(at)
+        expect is_being_chosen or after.seasons[generation].plants[at] == plant
+      }
+    }
+  }
+}
+
+test "a terminal of any size can be drawn on" (columns: u8, rows: u8) {
+  var player = Player(1, (Int(columns), Int(rows)))
+  _ = player.press("eq")
 }

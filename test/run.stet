@@ -1,6 +1,4 @@
-// Types into the built program, PROGRAM, on a terminal of its own, and checks what it draws.
-//
-// Keep this to starting, a key or two and quitting. Test whole screens with a ui.Session.
+// Plays a whole game in the built program, PROGRAM, on a terminal of its own.
 import exec
 import net
 import settings
@@ -25,16 +23,23 @@ fn main() {
     input_permit: exec.any_input(),
   }
 
-  // To pass arguments, write "{program} ARG" in place of `program`.
-  :started(child) = exec.start(program, options) else panic("it didn't start")
+  :started(child) = exec.start("{program} 1", options) else panic("it didn't start")
   terminal = Exec.stream(child, :input) else panic("it has no terminal")
   var screen = tui.Pane.new(80, 24, 0)
   wait_for(terminal, edit screen, "Save Seed or Eat It")
   terminal.add("\r".bytes)
-  wait_for(terminal, edit screen, "0 spared")
-  terminal.add("s".bytes)
-  wait_for(terminal, edit screen, "1 spared")
-  terminal.add("qy".bytes)
+  for season in 1..=8 {
+    wait_for(terminal, edit screen, "Season {season} of 8")
+    terminal.add("ss{"e".repeat(14)}\r".bytes)
+    wait_for(terminal, edit screen, "The winter after season {season}")
+    terminal.add("\r".bytes)
+  }
+
+  // Two parents a year are far too few.
+  wait_for(terminal, edit screen, "REFUSED")
+  terminal.add("\r".bytes)
+  wait_for(terminal, edit screen, "The family chart")
+  terminal.add("q".bytes)
 
   // Read to the end, since it can't end while the terminal's buffer is full.
   while tasks.limit_waits(10s, () => terminal.next()) is not none {}
