@@ -36,6 +36,15 @@ pub type Game {
     every plant in @seasons[at].plants { is_bred_from(plant.seed, @seasons[at - 1].plants) }
   }
 
+  // A choice is final, and so is a death.
+  claim every method {
+    every generation, season in old @seasons {
+      every at, plant in season.plants {
+        plant.fate is :waiting or @seasons[generation].plants[at] == plant
+      }
+    }
+  }
+
   // A season that's over never changes.
   claim every method {
     @seasons.size >= old @seasons.size
@@ -86,7 +95,14 @@ pub fn Game.is_last_chance(self) -> Bool {
 pub fn Game.decide(edit self, choice: Choice) {
   require @stage() is :choosing(_)
 
+  // The choice reaches the plant that's up, and only eating it adds to the household's food.
   claim @seasons.size == old @seasons.size
+  claim if (old self).stage() is :choosing(at) {
+    @current().plants[at].fate == (if choice is :eat { :eaten } else { :spared })
+      and @current().food()
+        == (old self).current().food()
+          + if choice is :eat { @current().plants[at].meals() } else { 0 }
+  }
 
   @seasons[@seasons.size - 1].decide(choice)
 }
