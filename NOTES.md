@@ -22,3 +22,22 @@
 
 - The borrowed packet has exactly eight copies of every variant, dealt at random among its seeds.
 - Genes are passed on independently of one another, and never mutate.
+- The spared plants take turns as the mother, and the father is any other of them, at random. With
+  fewer than two, the strain ends. Sparing a plant doesn't promise that both of its copies go on.
+- There are nine genes of four variants each. A trait is the sum of two visible genes, at 0 to 3
+  points a copy, and one hidden gene, whose softest variant adds a point and whose two hardiest give
+  one shield and two.
+- A plant makes 2 + (2 × size + flavor) / 7 meals, rounded down. If it's ailing or inbred, it makes
+  half of that, rounded up. It's inbred if six or more of its genes have two identical copies.
+- A plant with no shield from the year's threat lives with a chance of its earliness in 20. A dead
+  plant is neither dinner nor a parent.
+- The first two years are fair. The other six, in a random order, are a drought, a rust, a mildew,
+  one of those again and two fair years. The player is told one year ahead.
+- The pantry starts full, with 12 meals. A shortfall isn't carried over. The winter after the eighth
+  season counts like any other, and two hungry winters needn't be in a row.
+- The library judges the 16 seeds from the eighth season's crosses. A healthy strain is prized if
+  its average plant has gained 8 points over the three traits, and an heirloom at 14.
+- The count of variants includes the hidden ones, and a season's count includes plants that died.
+  A hidden variant that's lost isn't named until the game is over.
+- The game asks before the choice that makes losing certain, and before quitting a game in progress.
+  In a terminal that's too small, only `q` works, and it doesn't ask.
