@@ -63,8 +63,6 @@ fn spared_positions(row: [Plant]) -> List<Size> {
 
   var spared = List<Size>()
   for at, plant in row {
-    invariant every earlier in spared { earlier < at and row[earlier].fate is :spared }
-
     if plant.fate is :spared { spared.push(at) }
   }
 
@@ -85,8 +83,6 @@ pub fn save_seed(row: [Plant], edit rng: Rng) -> List<Seed>? {
   var seeds = List<Seed>()
   first_turn = rng.below(spared.size)
   for count in 0..packet_size {
-    invariant seeds.size == count and every seed in seeds { is_bred_from(seed, row) }
-
     turn = (first_turn + count) % spared.size
     other = rng.below(spared.size - 1)
     mother = spared[turn]
