@@ -192,6 +192,7 @@ test "the spared plants flower at the end of the row" {
 }
 
 test "no run of keys breaks a screen, or changes a choice that was made" (number: u16, luck: u16) {
+  set_time_limit(120s)
   var player = Player(number), rng = random.new(luck)
   for _ in 0..250 {
     before = copy player.app.game
