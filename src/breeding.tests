@@ -39,3 +39,37 @@ test "either copy of a gene is as likely to be passed on, whatever the next gene
     expect 900 < strands.count(strand => strand[gene] == strand[(gene + 1) % gene_count]) < 1100
   }
 }
+
+test "the spared plants take turns as the mother" (luck: u64) {
+  var rng = random.new(luck)
+  spared = [0, 3, 4, 9, 15][..each(2..=5)]
+  seeds = save_seed(row_sparing(spared, edit rng), edit rng) else panic("no seed")
+  turns = seeds.filter_map(seed => spared.find(try seed.parents?.mother))
+  expect turns.size == 16
+  for at in 1..turns.size { expect turns[at] == (turns[at - 1] + 1) % spared.size }
+}
+
+test "any two spared plants are as likely to cross as any other two" {
+  var rng = random.new(1), crosses = Map<Parents, Int>()
+  row = row_sparing([0, 3, 4, 9, 15], edit rng)
+  for _ in 0..500 {
+    for seed in save_seed(row, edit rng) else panic("no seed") {
+      crosses.increment(seed.parents else panic("no parents"))
+    }
+  }
+
+  // The 8,000 seeds are shared among 20 couples.
+  expect crosses.size == 20 and crosses.all((_, count) => 340 < count < 460)
+}
+
+test "each seed is a cross of its own, even from the same two parents" (luck: u64) {
+  var rng = random.new(luck)
+  parent = Plant {
+    seed: Seed { genome: Genome { from_mother: [0; 9], from_father: [3; 9] } },
+    fate: :spared,
+  }
+
+  // There are 2^18 crosses to draw from, so a pair of twins is rare, and four pairs out of reach.
+  seeds = save_seed([parent, parent], edit rng) else panic("no seed")
+  expect Set.of(seeds.map(seed => seed.genome)).size > 12
+}

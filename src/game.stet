@@ -36,6 +36,14 @@ pub type Game {
     every plant in @seasons[at].plants { is_bred_from(plant.seed, @seasons[at - 1].plants) }
   }
 
+  // Each season has the weather that was forecast for it, and the library's trial harms no seed.
+  claim every at, season in @seasons { season.threat == (@weather.get(at) else none) }
+
+  // A season is only left behind once every plant in it has been decided.
+  claim every at in 1..@seasons.size {
+    every plant in @seasons[at - 1].plants { plant.fate is not :waiting }
+  }
+
   // A choice is final, and so is a death.
   claim every method {
     every generation, season in old @seasons {
@@ -74,6 +82,10 @@ fn draw_weather(edit rng: Rng) -> List<Threat?> {
 pub fn Game.current(self) -> read Season { @seasons[@seasons.size - 1] }
 
 pub fn Game.stage(self) -> Stage {
+  // The packet goes back after eight seasons, and never sooner.
+  claim if result is :returned { @seasons.size == 8 + 1 }
+  claim if result is :choosing(_) | :harvested { @seasons.size <= 8 }
+
   if @failure is some(failure) { return :failed(failure) }
   if @seasons.size > season_count { return :returned }
   if @current().next_up() is some(at) { :choosing(at) } else { :harvested }
@@ -122,6 +134,14 @@ pub fn Game.end_season(edit self) {
   claim @stage() is :failed(_)
     or (@seasons.size == old @seasons.size + 1
       and @current().pantry == (old self).current().leftovers())
+
+  // The next row, or the packet that goes back, is exactly the seed that this row's crosses made.
+  claim save_seed.calls.size == 1
+  claim @stage() is :failed(_) or any save_seed(row, _) returned saved {
+    row == (old self).current().plants
+      and saved is some(packet)
+      and is_permutation(@current().plants.map(plant => plant.seed), packet)
+  }
 
   ended = @seasons[@seasons.size - 1]
   seeds = save_seed(ended.plants, edit @rng) else {

@@ -71,3 +71,30 @@ test "a failure is called certain only if it comes, and never comes unannounced"
     }
   }
 }
+
+test "the first row is the whole borrowed packet, and the pantry starts full" (
+  number: PacketNumber,
+) {
+  first = Game.new(number).seasons[0]
+  expect first.pantry == 12 and first.plants.all(plant => plant.seed.parents is none)
+  for variant in all_variants {
+    expect first.plants.sum(plant => {
+      plant.seed.genome.pair(variant.gene).count(held => held == variant)
+    }) == 8
+  }
+}
+
+test "every row, and the packet that goes back, is just the seed that was saved" (number: u16) {
+  var game = Game.new(number)
+  while game.stage() is :choosing(_) | :harvested {
+    while game.stage() is :choosing(at) { game.decide(pantry_first(game, at)) }
+    var rng = copy game.rng
+    saved = save_seed(game.current().plants, edit rng) else return
+    game.end_season()
+    if game.stage() is :failed(_) { return }
+    for seed in saved {
+      expect game.current().plants.count(plant => plant.seed == seed)
+        == saved.count(other => other == seed)
+    }
+  }
+}

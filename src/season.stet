@@ -26,6 +26,9 @@ pub fn Season.sow(seeds: [Seed], threat: Threat?, pantry: Pantry, edit rng: Rng)
   claim result.threat == threat and result.pantry == pantry and result.plants.size == seeds.size
   claim every plant in result.plants { seeds.has(plant.seed) and plant.fate is :waiting | :died }
 
+  // Every seed is sown just once, so none is dropped, and none is doubled.
+  claim is_permutation(result.plants.map(plant => plant.seed), seeds)
+
   var plants = List<Plant>()
   for seed in seeds.sorted_by(seed => -seed.genome.score(:earliness)) {
     plants.push(sprout(seed, threat, edit rng))
