@@ -3,6 +3,7 @@
 // Each trait has two visible genes, which add points to it, and one hidden gene, which shields the
 // plant from a threat. The softest variant of a hidden gene adds a point too, so a gardener who
 // goes only by looks slowly breeds the shields out.
+import ./terms
 
 pub table Trait | title: Str {
   flavor        | "Flavor"
@@ -67,12 +68,16 @@ pub fn Genome.carries(self, variant: Variant) -> Bool {
 }
 
 pub fn Genome.score(self, wanted: Trait) -> Int {
+  claim result == terms.points(self, wanted)
+
   Gene.all
     .filter(gene => gene.affects == wanted)
     .sum(gene => @pair(gene).sum(variant => variant.points()))
 }
 
 pub fn Genome.shields(self, threat: Threat) -> Int {
+  claim (result > 0) == terms.has_shield(self, threat)
+
   Gene.all
     .filter(gene => gene.shields_from == threat)
     .sum(gene => @pair(gene).sum(variant => variant.shields()))

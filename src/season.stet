@@ -2,6 +2,7 @@
 import random { Rng }
 import ./genes { Threat, Variant }
 import ./plant { Fate, Plant, Seed, sprout }
+import ./terms
 
 // What the household eats between one season and the next.
 pub const meals_needed = 24
@@ -90,5 +91,7 @@ pub fn Season.leftovers(self) -> Pantry {
 
 // Whether any seed that was sown had this variant, even one that then died or was eaten.
 pub fn Season.has(self, variant: Variant) -> Bool {
+  claim result == terms.is_in(@plants, Int(variant.gene), variant.rank)
+
   @plants.any(plant => plant.seed.genome.carries(variant))
 }

@@ -61,6 +61,13 @@ table failure_letter(failure: Failure) -> Letter {
 }
 
 pub fn draw(edit page: Frame, game: Game) {
+  // The letter's verdict is on the packet that came of the eighth season, and on no other.
+  claim before judge(lent, returned) {
+    game.seasons.size == 8 + 1 and lent == game.seasons[0] and returned == game.seasons[8]
+  }
+
+  claim before verdict_letter(verdict) { last judge returned given and verdict == given }
+
   (borrowed, last) = (game.seasons[0], game.current())
   paint.heading(edit page, "A letter from the seed library", "Packet {game.packet_number}")
   paint.rule(edit page, 1)

@@ -1,0 +1,14 @@
+// The numbers are written out here, as they are in the claims that hold the library to them.
+test "the page gives the terms that the library and the household keep to" {
+  var page = Frame.new((paint.page_columns, paint.page_rows))
+  draw(edit page, 4321)
+  rules = page.text().words().list().join(" ")
+  expect rules.starts_with("Save Seed or Eat It Packet 4321 ")
+  expect rules.contains("lent you 16 beet seeds, and wants a healthy strain back in 8 seasons.")
+  expect rules.contains("needs 24 meals a season, and 12 more will keep.")
+  expect rules.contains("It puts up with one hungry winter. In a second, it eats the seed.")
+  expect rules.contains("It thrives with ◆◆, ails with ◆, and may die with none.")
+  expect rules.contains(
+    "A healthy strain still has 20 of its 36 variants, and 4 seeds with a shield from each threat."
+  )
+}

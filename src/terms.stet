@@ -1,0 +1,78 @@
+// The library's terms, as NOTES.md gives them, for claims to hold the code to.
+//
+// This reads a plant's genes for itself, and has its own numbers. Keep it apart from the code that
+// it checks, or one slip would change both.
+import ./genes { Genome, Threat, Trait }
+import ./plant { Plant }
+
+// A gene's position on a strand.
+pub type Locus = Int where 0 <= it < 9
+
+// A trait's two visible genes are followed by its hidden one.
+spec fn first_locus(wanted: Trait) -> Locus {
+  match wanted {
+    :flavor => 0
+    :size => 3
+    :earliness => 6
+  }
+}
+
+spec fn shield_locus(threat: Threat) -> Locus {
+  match threat {
+    :rust => 2
+    :drought => 5
+    :mildew => 8
+  }
+}
+
+// A visible gene gives 0 to 3 points a copy, and a hidden gene's softest variant gives one.
+pub spec fn points(genome: Genome, wanted: Trait) -> Int {
+  at = first_locus(wanted)
+  (mother, father) = (genome.from_mother, genome.from_father)
+  mother[at]
+    + mother[at + 1]
+    + (if mother[at + 2] == 0 { 1 } else { 0 })
+    + father[at]
+    + father[at + 1]
+    + (if father[at + 2] == 0 { 1 } else { 0 })
+}
+
+// Only a hidden gene's two hardiest variants give a shield.
+pub spec fn has_shield(genome: Genome, threat: Threat) -> Bool {
+  genome.from_mother[shield_locus(threat)] >= 2 or genome.from_father[shield_locus(threat)] >= 2
+}
+
+pub spec fn is_in(row: [Plant], at: Locus, rank: Int) -> Bool {
+  row.any(
+    plant => plant.seed.genome.from_mother[at] == rank or plant.seed.genome.from_father[at] == rank
+  )
+}
+
+pub spec fn variants_in(row: [Plant]) -> Int {
+  range_list(0, 36).count(number => is_in(row, number / 4, number % 4))
+}
+
+pub spec fn shielded_in(row: [Plant], threat: Threat) -> Int {
+  row.count(plant => has_shield(plant.seed.genome, threat))
+}
+
+pub spec fn points_in(row: [Plant], wanted: Trait) -> Int {
+  row.sum(plant => points(plant.seed.genome, wanted))
+}
+
+pub spec fn is_healthy(row: [Plant]) -> Bool {
+  variants_in(row) >= 20
+    and shielded_in(row, :drought) >= 4
+    and shielded_in(row, :rust) >= 4
+    and shielded_in(row, :mildew) >= 4
+}
+
+// How many points the whole row has gained, over all three traits.
+pub spec fn gain(borrowed: [Plant], returned: [Plant]) -> Int {
+  points_in(returned, :flavor)
+    - points_in(borrowed, :flavor)
+    + points_in(returned, :size)
+    - points_in(borrowed, :size)
+    + points_in(returned, :earliness)
+    - points_in(borrowed, :earliness)
+}
