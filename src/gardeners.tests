@@ -1,4 +1,5 @@
 // Gardeners who play whole games, for the other tests.
+import random
 import ./game { Game }
 import ./genes { Gene, Trait, all_variants }
 import ./season { Choice, meals_needed }
@@ -70,4 +71,15 @@ pub fn careful(game: Game, at: Size) -> Choice {
       .sum(gene => genome.pair(gene).sum(variant => variant.points()))
   behind = (spared + season.count(:eaten)) * 2 / 3 - spared
   if looks + 4 * last_copies + shields - 2 * softness + behind >= -2 { :spare } else { :eat }
+}
+
+// A finished game, by a gardener who feeds the household if it can, and otherwise chooses at
+// random.
+pub fn random_game(packet_number: Int) -> Game {
+  var rng = random.new(packet_number)
+  play(packet_number, (game, _) => {
+    season = game.current()
+    if season.count(:spared) + season.count(:waiting) <= 2 { return :spare }
+    if rng.below(4) < (if season.is_hungry() { 3 } else { 1 }) { :eat } else { :spare }
+  })
 }

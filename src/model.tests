@@ -1,0 +1,63 @@
+// A plain version of the game's arithmetic, written from NOTES.md, to check the screens against.
+// It reads only a plant's fields. Have it call none of the code, or one slip would change both.
+import ./genes { Gene, Threat, Trait }
+import ./plant { Plant }
+
+// The ranks of the mother's copy and the father's.
+pub fn ranks(plant: Plant, gene: Gene) -> List<Int> {
+  [plant.seed.genome.from_mother[Int(gene)], plant.seed.genome.from_father[Int(gene)]]
+}
+
+pub table hidden_gene(threat: Threat) -> Gene {
+  :drought => :roots
+  :rust    => :leaves
+  :mildew  => :crown
+}
+
+pub fn is_hidden(gene: Gene) -> Bool { gene is :leaves | :roots | :crown }
+
+table genes_of(wanted: Trait) -> (Gene, Gene, Gene) {
+  :flavor    => (:sugar, :aroma, :leaves)
+  :size      => (:girth, :flesh, :roots)
+  :earliness => (:sprout, :growth, :crown)
+}
+
+pub fn points(plant: Plant, wanted: Trait) -> Int {
+  (first, second, hidden) = genes_of(wanted)
+  ranks(plant, first).sum()
+    + ranks(plant, second).sum()
+    + ranks(plant, hidden).count(rank => rank == 0)
+}
+
+pub fn shields(plant: Plant, threat: Threat) -> Int {
+  ranks(plant, hidden_gene(threat)).sum(rank => [0, 0, 1, 2][rank])
+}
+
+// What the screens say that one copy gives.
+pub fn effect(gene: Gene, rank: Int) -> Text {
+  effects: [Str] = if is_hidden(gene) { ["+1", "", "◆", "◆◆"] } else { ["", "+1", "+2", "+3"] }
+  effects[rank]
+}
+
+pub fn total(row: [Plant], wanted: Trait) -> Int { row.sum(plant => points(plant, wanted)) }
+
+pub fn shielded(row: [Plant], threat: Threat) -> Int {
+  row.count(plant => shields(plant, threat) > 0)
+}
+
+pub fn copies(row: [Plant], gene: Gene, rank: Int) -> Int {
+  row.sum(plant => ranks(plant, gene).count(held => held == rank))
+}
+
+// The names of the variants that the row has.
+pub fn variants(row: [Plant]) -> Set<Text> {
+  Set.of(row.flat_map(plant => {
+    Gene.all.flat_map(gene => ranks(plant, gene).map(rank => "{gene.variant_names[rank]}"))
+  }))
+}
+
+pub fn mean(points_in_row: Int) -> Text { (F64(points_in_row) / 16.0).to_fixed(1) }
+
+pub fn signed_mean(change: Int) -> Text {
+  if change < 0 { mean(change) } else { "+{mean(change)}" }
+}
