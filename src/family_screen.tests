@@ -1,5 +1,7 @@
-import ./gardeners { keep_best, play }
+import ./gardeners { keep_best, play, random_game }
 import ./genes { all_variants }
+import ./model
+import ./pages { drawn, read_cells, read_rows }
 
 fn chart_lines(game: Game, chosen: Place) -> List<Text> {
   var page = Frame.new((paint.page_columns, paint.page_rows))
@@ -46,4 +48,100 @@ test "a line joins a plant to its two parents" {
   child = Place { generation: 1, at: 2 }
   draw_links(edit page, 0, [0, 3].map(at => Link { parent: Place { generation: 0, at }, child }))
   expect page.text().trim() == "└───┬─┘"
+}
+
+table expected_symbol(fate: Fate) -> Str {
+  :spared  => "✿"
+  :eaten   => "o"
+  :died    => "x"
+  :waiting => "•"
+}
+
+test "each row has its weather, and every plant's fate in that plant's place" (number: u16) {
+  // The second of these games ends early.
+  for game in [random_game(number), play(number, (_, _) => :spare)] {
+    rows = read_rows(drawn((edit page) => draw(edit page, game, Place { generation: 0, at: 0 })))
+    expect rows[1] == "Flavor Size Earliness Variety"
+    expect rows[22].starts_with("x died ✿ spared o eaten • returned ")
+    for generation, season in game.seasons {
+      title = match game.weather.get(generation) {
+        none => "Returned"
+        some(none) => "{generation + 1} fair"
+        some(some(threat)) => "{generation + 1} {threat.name}"
+      }
+
+      row = season.plants
+      fates = row.map(plant => expected_symbol(plant.fate)).join(" ")
+      means = Trait.all.map(wanted => model.mean(model.total(row, wanted))).join(" ")
+      expect rows[2 + 2 * generation] == "{title} {fates} {means} {model.variants(row).size}"
+    }
+
+    expect rows[1 + 2 * game.seasons.size..19].all(row => row.is_empty())
+  }
+}
+
+test "the chosen plant has its own name, both parents, its traits and both copies of each gene" {
+  game = random_game(1)
+  chosen = Place { generation: each(0..9), at: each(0..16) }
+  rows = read_rows(drawn((edit page) => draw(edit page, game, chosen)))
+  row = game.seasons[chosen.generation].plants
+  plant = row[chosen.at]
+  scores = Trait.all.map(wanted => "{wanted.name} {model.points(plant, wanted)}").join(", ")
+  expect rows[20] == "{model.introduction(row, chosen.generation, chosen.at)}: {scores}"
+
+  pairs = [Gene.leaves, Gene.roots, Gene.crown].map(gene => {
+    "{model.ranks(plant, gene).map(rank => gene.variant_names[rank]).join("/")} {gene.name}"
+  })
+
+  expect rows[21] == "Hidden genes: {pairs.join(", ")}"
+}
+
+// For each generation, the positions of the chosen plant's ancestors, itself or its descendants.
+fn expected_family(seasons: [Season], chosen: Place) -> List<Set<Size>> {
+  var family = List.filled(seasons.size, Set<Size>())
+  family[chosen.generation].add(chosen.at)
+  for generation in reverse 0..chosen.generation {
+    for child in family[generation + 1].keys() {
+      family[generation].extend(couple_of(seasons, generation + 1, child))
+    }
+  }
+
+  for generation in chosen.generation + 1..seasons.size {
+    for child in 0..16 {
+      if couple_of(seasons, generation, child).any(parent => family[generation - 1].has(parent)) {
+        family[generation].add(child)
+      }
+    }
+  }
+
+  family
+}
+
+fn couple_of(seasons: [Season], generation: Size, at: Size) -> List<Size> {
+  parents = seasons[generation].plants[at].seed.parents else panic("it was borrowed")
+  [parents.mother, parents.father]
+}
+
+test "just the chosen plant's family is lit, and joined by lines" {
+  game = random_game(2)
+  chosen = Place { generation: each(0, 1, 4, 7, 8), at: each(0..16) }
+  cells = read_cells(drawn((edit page) => draw(edit page, game, chosen)))
+  family = expected_family(game.seasons, chosen)
+  for generation in 0..9 {
+    for at in 0..16 {
+      style = cells[2 + 2 * generation][11 + 2 * at].style
+      expect style.dim == not family[generation].has(at)
+      expect style.reverse == (chosen == Place { generation, at })
+    }
+  }
+
+  for generation in 1..9 {
+    (parents, children) = (family[generation - 1], family[generation])
+    for at in 0..16 {
+      glyph = cells[1 + 2 * generation].get(11 + 2 * at)?.glyph else ' '
+      has_child = children.any(child => couple_of(game.seasons, generation, child).has(at))
+      expect (glyph is '│' | '┼' | '┤' | '├' | '┴' | '┘' | '└') == (parents.has(at) and has_child)
+      expect (glyph is '│' | '┼' | '┤' | '├' | '┬' | '┐' | '┌') == children.has(at)
+    }
+  }
 }

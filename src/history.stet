@@ -1,6 +1,7 @@
 // What changed between generations, and who descends from whom.
 import ./genes { Variant, all_variants }
 import ./season { Season }
+import ./terms
 
 pub fn lost_between(earlier: Season, later: Season) -> List<Variant> {
   claim every variant in result { earlier.has(variant) and not later.has(variant) }
@@ -13,6 +14,8 @@ pub fn lost_between(earlier: Season, later: Season) -> List<Variant> {
 
 // How many copies of the variant the season's plants have between them.
 pub fn copies(season: Season, variant: Variant) -> Int {
+  claim result == terms.copies_in(season.plants, Int(variant.gene), variant.rank)
+
   season.plants.sum(plant => plant.seed.genome.pair(variant.gene).count(held => held == variant))
 }
 

@@ -1,7 +1,8 @@
 // A plain version of the game's arithmetic, written from NOTES.md, to check the screens against.
-// It reads only a plant's fields. Have it call none of the code, or one slip would change both.
+// It takes only fields and names from the code. If it shared more, one slip would change both.
 import ./genes { Gene, Threat, Trait }
 import ./plant { Plant }
+import ./words { plant_name }
 
 // The ranks of the mother's copy and the father's.
 pub fn ranks(plant: Plant, gene: Gene) -> List<Int> {
@@ -60,4 +61,12 @@ pub fn mean(points_in_row: Int) -> Text { (F64(points_in_row) / 16.0).to_fixed(1
 
 pub fn signed_mean(change: Int) -> Text {
   if change < 0 { mean(change) } else { "+{mean(change)}" }
+}
+
+// How the screens introduce the plant at this position in a generation's row.
+pub fn introduction(row: [Plant], generation: Size, at: Size) -> Text {
+  name = plant_name(generation, at)
+  parents = row[at].seed.parents else return "{name}, from the library's packet"
+  couple = [parents.mother, parents.father].map(parent => plant_name(generation - 1, parent))
+  "{name}, child of {couple.join(" and ")}"
 }

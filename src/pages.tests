@@ -1,5 +1,5 @@
 // Draws a page with no terminal, and reads it back, for the screens' tests.
-import extra/tui { Frame }
+import extra/tui { Frame, Style }
 import ./paint { page_columns, page_rows }
 
 pub fn drawn(draw: fn(edit Frame)) -> Frame {
@@ -24,4 +24,13 @@ pub fn read_rows(page: Frame, from: Size = 0, to: Size = page_columns) -> List<T
 
   rows.grow_to(page_rows, "")
   rows
+}
+
+pub data Cell { glyph: Char, style: Style }
+
+// Each row's cells, as far as its last one that isn't blank.
+pub fn read_cells(page: Frame) -> List<List<Cell>> {
+  page.runs().map(row => {
+    row.flat_map(run => run.text.char_list().map(glyph => Cell { glyph, style: run.style }))
+  })
 }

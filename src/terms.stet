@@ -1,4 +1,4 @@
-// The library's terms, as NOTES.md gives them, for claims to hold the code to.
+// What a row has in it, and the library's terms, as NOTES.md gives them. Only claims use this.
 //
 // This reads a plant's genes for itself, and has its own numbers. Keep it apart from the code that
 // it checks, or one slip would change both.
@@ -46,6 +46,13 @@ pub spec fn is_in(row: [Plant], at: Locus, rank: Int) -> Bool {
   row.any(
     plant => plant.seed.genome.from_mother[at] == rank or plant.seed.genome.from_father[at] == rank
   )
+}
+
+pub spec fn copies_in(row: [Plant], at: Locus, rank: Int) -> Int {
+  row.sum(plant => {
+    genome = plant.seed.genome
+    Int(genome.from_mother[at] == rank) + Int(genome.from_father[at] == rank)
+  })
 }
 
 pub spec fn variants_in(row: [Plant]) -> Int {
