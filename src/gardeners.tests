@@ -73,13 +73,25 @@ pub fn careful(game: Game, at: Size) -> Choice {
   if looks + 4 * last_copies + shields - 2 * softness + behind >= -2 { :spare } else { :eat }
 }
 
-// A finished game, by a gardener who feeds the household if it can, and otherwise chooses at
-// random.
-pub fn random_game(packet_number: Int) -> Game {
-  var rng = random.new(packet_number)
-  play(packet_number, (game, _) => {
+// A finished game, by a gardener who chooses at random, but eats more while the household is
+// hungry. `watch` sees the game at its start, and after every move.
+pub fn watch_random_game(packet_number: Int, watch: fn(Game)) -> Game {
+  var game = Game.new(packet_number), rng = random.new(packet_number)
+  loop {
+    watch(game)
     season = game.current()
-    if season.count(:spared) + season.count(:waiting) <= 2 { return :spare }
-    if rng.below(4) < (if season.is_hungry() { 3 } else { 1 }) { :eat } else { :spare }
-  })
+    match game.stage() {
+      :choosing(_) if season.count(:spared) + season.count(:waiting) <= 2 => game.decide(:spare)
+      :choosing(_) => {
+        appetite = if season.is_hungry() { 3 } else { 1 }
+        game.decide(if rng.below(4) < appetite { :eat } else { :spare })
+      }
+      :harvested => game.end_season()
+      :returned | :failed(_) => return game
+    }
+  }
+}
+
+pub fn random_game(packet_number: Int) -> Game {
+  watch_random_game(packet_number, _ => {})
 }

@@ -2,6 +2,7 @@
 // It takes only fields and names from the code. If it shared more, one slip would change both.
 import ./genes { Gene, Threat, Trait }
 import ./plant { Plant }
+import ./season { Season }
 import ./words { plant_name }
 
 // The ranks of the mother's copy and the father's.
@@ -69,4 +70,35 @@ pub fn introduction(row: [Plant], generation: Size, at: Size) -> Text {
   parents = row[at].seed.parents else return "{name}, from the library's packet"
   couple = [parents.mother, parents.father].map(parent => plant_name(generation - 1, parent))
   "{name}, child of {couple.join(" and ")}"
+}
+
+pub fn is_inbred(plant: Plant) -> Bool {
+  Gene.all.count(gene => ranks(plant, gene)[0] == ranks(plant, gene)[1]) >= 6
+}
+
+pub fn meals(plant: Plant) -> Int {
+  full = 2 + (2 * points(plant, :size) + points(plant, :flavor)) / 7
+  if plant.is_ailing or is_inbred(plant) { (full + 1) / 2 } else { full }
+}
+
+// The household's meals in the last of these seasons, worked out from the start of the game.
+pub fn food(seasons: [Season]) -> Int {
+  var stock = 24 + 12
+  for season in seasons {
+    stock = (stock - 24).clamp(0, 12)
+      + season.plants.filter(plant => plant.fate is :eaten).sum(plant => meals(plant))
+  }
+
+  stock
+}
+
+pub table year(threat: Threat?) -> Str {
+  none           => "a fair year"
+  some(:drought) => "a dry year"
+  some(:rust)    => "rust blight"
+  some(:mildew)  => "mildew blight"
+}
+
+pub fn bar(filled: Int, cells: Int) -> Text {
+  List.filled_by(cells, at => if at < filled { "■" } else { "·" }).join("")
 }

@@ -1,3 +1,5 @@
+import ./model
+
 // Its roots are Deep and Shallow, its leaves Waxy and Smooth, and its crown Soft and Lush. Its
 // flavor is 6, its size 7 and its earliness 7.
 const sample = Seed {
@@ -42,3 +44,7 @@ test "an ailing or inbred plant makes half the meals" {
 }
 
 test "every plant is worth eating" (plant: Plant) { expect 1 <= plant.meals() <= 8 }
+
+test "a plant makes the meals that NOTES.md says" (plant: Plant) {
+  expect plant.meals() == model.meals(plant)
+}

@@ -1,0 +1,74 @@
+import ./gardeners { watch_random_game }
+import ./genes { Gene }
+import ./model
+import ./pages { drawn, read_rows, squeezed }
+
+fn check_report(game: Game) {
+  number = game.seasons.size - 1
+  (ended, sown) = (game.seasons[number - 1].plants, game.seasons[number].plants)
+  page = drawn((edit blank) => draw(edit blank, game))
+  expect read_rows(page)[0] == "The winter after season {number} Packet {game.packet_number}"
+
+  rows = read_rows(page, text_column)
+  spare = model.food(game.seasons[..number]) - 24
+  expect squeezed(rows[3..6].join(" "))
+    == if spare < 0 {
+      "The household went hungry, {(-spare).with_noun("meal", "meals")} short. Next time, they'll eat the seed."
+    } else {
+      "The household was fed, with {min(spare, 12).with_noun("meal", "meals")} left in the pantry."
+    }
+
+  parents = List.filled_by(16, at => at).filter(at => ended[at].fate is :spared)
+  expect squeezed(rows[6..10].join(" "))
+    == "The bees crossed {listed(parents.map(at => plant_name(number - 1, at)))}."
+
+  for wanted in Trait.all {
+    (before, after) = (model.total(ended, wanted), model.total(sown, wanted))
+    bar = model.bar((after + 8) / 16, 14)
+    expect rows[10 + Int(wanted)]
+      == "{wanted.title} {bar} {model.mean(after)} {model.signed_mean(after - before)}"
+  }
+
+  expect rows[14] == "Variety {model.variants(sown).size} of 36, and the library wants 20."
+  expect squeezed(rows[15..20].join(" "))
+    == expected_losses(model.variants(ended).difference(model.variants(sown)))
+  expect rows[20] == match game.weather.get(number) {
+    none => "The packet is due back at the library."
+    some(threat) => "The almanac says to expect {model.year(threat)}."
+  }
+}
+
+fn expected_losses(lost: Set<Text>) -> Text {
+  if lost.is_empty() { return "No variant died out this year." }
+  var names = Gene.all
+    .filter(gene => not model.is_hidden(gene))
+    .flat_map(gene => gene.variant_names.map(name => "{name}"))
+    .filter(name => lost.has(name))
+  hidden = lost.size - names.size
+  if hidden > 0 {
+    names.push("{hidden} hidden variant{if hidden > 1 { "s" } else { "" }}")
+  }
+
+  "Gone for good: {listed(names)}."
+}
+
+test "every winter's report matches the season that ended and the seed that it left" (number: u16) {
+  var winters = 0
+  _ = watch_random_game(number, game => if game.seasons.size - 1 > winters {
+    winters += 1
+    check_report(game)
+  })
+
+  expect winters > 0
+}
+
+test "so does the report after sparing as few plants as can be, or as many" (number: u16) {
+  var game = Game.new(number)
+  spared = each(2, 12, 16)
+  while game.stage() is :choosing(at) {
+    game.decide(if at < spared { :spare } else { :eat })
+  }
+
+  game.end_season()
+  check_report(game)
+}
