@@ -1,3 +1,7 @@
+import ./gardeners { watch_random_game }
+import ./model
+import ./pages { drawn, read_rows }
+
 test "a full row of flowers has room for every name" {
   var game = Game.new(1), page = Frame.new((paint.page_columns, paint.page_rows))
   while game.stage() is :choosing(_) { game.decide(:spare) }
@@ -5,4 +9,109 @@ test "a full row of flowers has room for every name" {
   draw_flowering(edit page, game.current(), generation)
   screen = page.text()
   for at in 0..16 { expect screen.words().has(plant_name(generation, at)) }
+}
+
+fn check_header(page: Frame, game: Game) {
+  rows = read_rows(page)
+  number = game.seasons.size
+  row = game.seasons[number - 1].plants
+  threat = game.weather[number - 1]
+  expect rows[0]
+    == "Season {number} of 8: {model.year(threat)} Variety {model.variants(row).size} of 36"
+
+  dead = row.count(plant => plant.fate is :died)
+  harm = if threat is some(faced) {
+    ailing = row.count(plant => plant.fate is not :died and model.shields(plant, faced) < 2)
+    "The {faced.name} killed {dead} and left {ailing} ailing."
+  } else {
+    "Every seed came up."
+  }
+
+  next = if number == 8 { "the library" } else { model.year(game.weather[number]) }
+  expect rows[1] == "{harm} Next: {next}"
+}
+
+fn check_card(page: Frame, game: Game, at: Size) {
+  row = game.current().plants
+  plant = row[at]
+  rows = read_rows(page, card_column)
+  expect rows[3] == model.introduction(row, game.seasons.size - 1, at)
+
+  health = if model.is_inbred(plant) {
+    if plant.is_ailing { "Inbred and ailing" } else { "Inbred and weak" }
+  } else {
+    if plant.is_ailing { "Ailing" } else { "Thriving" }
+  }
+
+  expect rows[4] == "{health}. It would make {model.meals(plant).with_noun("meal", "meals")}."
+  expect read_rows(page, card_column, gene_column)[6..15] == Trait.all.flat_map(wanted => {
+    points = model.points(plant, wanted)
+    mean = model.mean(model.total(row, wanted))
+    lines: List<Text> = ["{wanted.title} {points}", model.bar(points, 14), "average {mean}"]
+    lines
+  })
+}
+
+fn check_row(page: Frame, row: [Plant]) {
+  up = row.find_where(plant => plant.fate is :waiting)
+  expect read_rows(page)[18]
+    == List
+      .filled_by(16, at => match row[at].fate {
+        :waiting => if up == at { `\|/` } else { "," }
+        :eaten => "╰─╯"
+        :spared => "╰┼╯"
+        :died => "x"
+      })
+      .join(" ")
+}
+
+fn check_household(page: Frame, game: Game) {
+  rows = read_rows(page)
+  food = model.food(game.seasons)
+  was_hungry = List
+    .filled_by(game.seasons.size - 1, at => model.food(game.seasons[..at + 1]))
+    .any(earlier => earlier < 24)
+  tally = if food >= 24 {
+    "enough, and {min(food - 24, 12)} will keep"
+  } else {
+    "{food} of 24 needed{if was_hungry { " Last chance!" } else { "" }}"
+  }
+
+  expect rows[20] == "Meals {model.bar(food, 24)}│{model.bar(food - 24, 12)} {tally}"
+
+  row = game.current().plants
+  spared = row.count(plant => plant.fate is :spared)
+  waiting = row.filter(plant => plant.fate is :waiting)
+  worth = waiting.sum(plant => model.meals(plant)).with_noun("meal", "meals")
+  expect rows[21] == "Flowers {spared} spared. {waiting.size} still in the ground, worth {worth}."
+}
+
+fn check_garden(game: Game) {
+  page = drawn((edit blank) => draw(edit blank, game, Lens()))
+  check_header(page, game)
+  if game.stage() is :choosing(at) { check_card(page, game, at) }
+  check_row(page, game.current().plants)
+  check_household(page, game)
+}
+
+test "the garden matches the game after every move" (number: u16) {
+  set_time_limit(120s)
+  _ = watch_random_game(number, game => if game.stage() is :choosing(_) | :harvested {
+    check_garden(game)
+  })
+}
+
+test "so does the garden of a household that has gone hungry, or of an inbred strain" {
+  var game = Game.new(each(1..=4))
+  while game.stage() is :choosing(_) | :harvested {
+    check_garden(game)
+    if game.stage() is :harvested {
+      game.end_season()
+    } else {
+      is_spared = game.seasons.size == 1 or game.current().count(:spared) < 2
+      game.decide(if is_spared { :spare } else { :eat })
+    }
+  }
+
+  expect game.seasons[0].is_hungry() and game.current().plants.any(plant => model.is_inbred(plant))
 }
