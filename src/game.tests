@@ -1,5 +1,7 @@
 import ./gardeners { pantry_first, play }
 import ./genes { all_variants }
+import ./model
+import ./players { Player }
 
 test "a packet's number settles the whole game" (number: PacketNumber) {
   expect play(number, pantry_first).seasons == play(number, pantry_first).seasons
@@ -97,4 +99,40 @@ test "every row, and the packet that goes back, is just the seed that was saved"
         == saved.count(other => other == seed)
     }
   }
+}
+
+// The same game, but with other shields against this threat. The softest variant is left alone,
+// since its point shows in a trait.
+fn with_other_shields(game: Game, threat: Threat) -> Game {
+  gene = Int(model.hidden_gene(threat))
+  var seeds = game.seasons[0].plants.map(plant => plant.seed), rng = random.new(0)
+  for edit seed in seeds {
+    seed.genome.from_mother[gene] = [0, 2, 3, 1][seed.genome.from_mother[gene]]
+    seed.genome.from_father[gene] = [0, 2, 3, 1][seed.genome.from_father[gene]]
+  }
+
+  Game { ..game, seasons: [Season.sow(seeds, none, pantry_size, edit rng)] }
+}
+
+// This would catch a leak through a count, a color or the picture, as well as through a name.
+test "until a threat comes, no screen depends on the shields against it" (number: u16) {
+  set_time_limit(120s)
+  threat = Threat.all[number % 3]
+  var one = Player(number), other = Player(number)
+  other.app.game = with_other_shields(one.app.game, threat)
+  var frames = (one.frame_after(""), other.frame_after(""))
+  while one.app.screen is :winter or one.app.game.current().threat != threat {
+    if one.app.screen is :verdict { return }
+    expect frames.0.runs() == frames.1.runs()
+    key = match (one.app.screen, one.app.game.stage()) {
+      _ if one.app.question is not none => "y"
+      (:garden, :choosing(at)) => if pantry_first(one.app.game, at) is :eat { "e" } else { "s" }
+      else => "\r"
+    }
+
+    frames = (one.frame_after(key), other.frame_after(key))
+  }
+
+  // It wasn't the same game twice.
+  expect one.app.game.seasons[0] != other.app.game.seasons[0]
 }

@@ -2,12 +2,12 @@
 import extra/tui { Frame, Style }
 import ./breeding { min_parents }
 import ./game { Game, season_count }
-import ./genes { Gene, Threat, Trait, all_variants, max_score }
+import ./genes { Gene, Threat, Trait, Variant, all_variants, max_score }
 import ./paint { bad, bar, blossom, caution, good, muted, plain, run, soil, strong }
 import ./plant { Fate, Plant }
 import ./portrait
 import ./season { Season, meals_needed, pantry_size }
-import ./sight { Lens, Scarcity, is_known, known_shields, scarcity }
+import ./sight { Lens, Scarcity, is_known, is_revealed, known_shields, scarcity }
 import ./verdict { total_score, variety }
 import ./words { average, effect, listed, parentage, plant_name, weather_name }
 
@@ -15,7 +15,18 @@ const card_column = 26
 const gene_column = 45
 const plot_width = 5
 
+// The plant that's up has this variant, and the weather or the lens has revealed it.
+spec fn may_show(variant: Variant, season: Season, lens: Lens) -> Bool {
+  season.next_up() is some(at)
+    and season.plants[at].seed.genome.carries(variant)
+    and is_revealed(variant.gene, season.threat, at, lens)
+}
+
 pub fn draw(edit page: Frame, game: Game, lens: Lens) {
+  // The garden never names a variant that's still hidden, or says what it gives.
+  claim before Variant.title(variant) { may_show(variant, game.current(), lens) }
+  claim before effect(variant) { may_show(variant, game.current(), lens) }
+
   draw_header(edit page, game)
   draw_row(edit page, game.current())
   if game.stage() is :choosing(at) {

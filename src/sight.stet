@@ -18,7 +18,25 @@ pub fn Lens.can_examine(self, at: Size) -> Bool { @looks_left() > 0 and not @exa
 pub fn Lens.examine(edit self, at: Size) {
   require @can_examine(at)
 
+  claim @examined == old @examined + [at]
+
   @examined.push(at)
+}
+
+// Whether the gardener may see this gene in every plant, in a year that has this threat. This is
+// for claims, so keep it apart from the code below.
+pub spec fn is_plain_to_see(gene: Gene, threat: Threat?) -> Bool {
+  match gene {
+    :roots => threat == :drought
+    :leaves => threat == :rust
+    :crown => threat == :mildew
+    :sugar | :aroma | :girth | :flesh | :sprout | :growth => true
+  }
+}
+
+// Whether the gardener may see this gene in the plant at this position.
+pub spec fn is_revealed(gene: Gene, threat: Threat?, at: Int, lens: Lens) -> Bool {
+  is_plain_to_see(gene, threat) or any looked_at in lens.examined { looked_at == at }
 }
 
 // A threat gives away the gene that shields from it, in every plant of that season.
@@ -27,6 +45,8 @@ fn is_on_show(gene: Gene, season: Season) -> Bool {
 }
 
 pub fn is_known(gene: Gene, season: Season, at: Size, lens: Lens) -> Bool {
+  claim result == is_revealed(gene, season.threat, at, lens)
+
   is_on_show(gene, season) or lens.examined.has(at)
 }
 
@@ -50,6 +70,8 @@ pub type Scarcity =
 // For a variant of the plant that's up. It's none if a spared plant has the variant, or if the
 // answer would give away other plants' hidden genes.
 pub fn scarcity(variant: Variant, season: Season) -> Scarcity? {
+  claim result is none or is_plain_to_see(variant.gene, season.threat)
+
   if not is_on_show(variant.gene, season) or carriers(variant, season, :spared) > 0 { return none }
   if carriers(variant, season, :waiting) > 1 { :not_yet_spared } else { :last_carrier }
 }

@@ -1,21 +1,11 @@
-// A Session runs the view with no terminal.
 import random
-import ./gardeners { keep_best }
-import ./genes { all_variants }
+import ./gardeners { keep_best, pantry_first }
+import ./genes { Gene, Threat, all_variants }
+import ./model
+import ./pages { read_rows, squeezed }
+import ./players { Player }
+import ./season { Season }
 import ./verdict { judge }
-
-type Player { app: App, session: ui.Session }
-
-fn Player.new(packet_number: Int, size: (Int, Int) = (80, 24)) -> Player {
-  Player { app: App.new(packet_number), session: ui.Session.new(size) }
-}
-
-// Types the keys, and returns the text that's then on the screen.
-fn Player.press(edit self, keys: Str) -> Text {
-  @session.send_keys(keys)
-  edit app = @app
-  @session.render((edit provider) => with ui.View = edit provider { show(edit app) }).text()
-}
 
 test "the first plant shows its traits" {
   var player = Player(1)
@@ -62,6 +52,92 @@ test "in a fair year, only the lens shows a hidden gene" (number: u16) {
   }
 
   for _ in 3..16 { expect not shows_a_hidden_variant(player.press("ls")) }
+}
+
+// `looked_at` is the plants of this row that have been under the lens.
+fn is_revealed(gene: Gene, season: Season, at: Size, looked_at: [Size]) -> Bool {
+  not model.is_hidden(gene)
+    or looked_at.has(at)
+    or (season.threat is some(threat) and model.hidden_gene(threat) == gene)
+}
+
+// The line on the card for one gene of the plant that's up.
+fn expected_gene_line(gene: Gene, season: Season, at: Size, looked_at: [Size]) -> Text {
+  if Threat.all.first_where(threat => model.hidden_gene(threat) == gene) is some(threat)
+      and not is_revealed(gene, season, at, looked_at) {
+    return "{gene.title} ? may shield from {threat.name}"
+  }
+
+  pair = model.ranks(season.plants[at], gene).map(rank => {
+    carriers = season.plants.filter(plant => model.ranks(plant, gene).has(rank))
+
+    // A mark tells of other plants, so the lens doesn't bring one.
+    mark = if not is_revealed(gene, season, at, [])
+        or carriers.any(plant => plant.fate is :spared) {
+      ""
+    } else if carriers.count(plant => plant.fate is :waiting) == 1 {
+      "!"
+    } else {
+      "•"
+    }
+
+    "{mark}{gene.variant_names[rank]} {model.effect(gene, rank)}"
+  })
+
+  squeezed("{gene.title} {pair.join(" ")}")
+}
+
+fn check_what_is_revealed(page: Frame, season: Season, looked_at: [Size]) {
+  counts = Threat.all.map(threat => {
+    seen = List.filled_by(16, at => at).count(at => {
+      season.plants[at].fate is :spared
+        and is_revealed(model.hidden_gene(threat), season, at, looked_at)
+        and model.shields(season.plants[at], threat) > 0
+    })
+
+    "{threat.name} {seen}"
+  })
+
+  expect read_rows(page)[22] == "Shields seen on spared plants: {counts.join(", ")}."
+  at = season.next_up() else {
+    expect not shows_a_hidden_variant(page.text())
+    return
+  }
+
+  expect read_rows(page, 45)[6..15]
+    == Gene.all.map(gene => expected_gene_line(gene, season, at, looked_at))
+  screen = page.text()
+  for variant in all_variants {
+    expect screen.contains(variant.title())
+      == (is_revealed(variant.gene, season, at, looked_at)
+        and model.ranks(season.plants[at], variant.gene).has(variant.rank))
+  }
+}
+
+test "in every season, the garden shows just the genes that its weather or the lens reveals" (
+  number: u16,
+) {
+  set_time_limit(120s)
+  var player = Player(number), rng = random.new(number), looked_at = List<Size>()
+  var page = player.frame_after("")
+  while player.app.screen is not :verdict {
+    if player.app.screen is :winter {
+      expect not shows_a_hidden_variant(page.text())
+      looked_at.clear()
+    } else if player.app.question is none {
+      check_what_is_revealed(page, player.app.game.current(), looked_at)
+    }
+
+    page = player.frame_after(match (player.app.screen, player.app.game.stage()) {
+      _ if player.app.question is not none => "y"
+      (:garden, :choosing(at)) if rng.below(4) == 0 => {
+        if looked_at.size < 3 { looked_at.push_unique(at) }
+        "l"
+      }
+      (:garden, :choosing(at)) => if pantry_first(player.app.game, at) is :eat { "e" } else { "s" }
+      else => "\r"
+    })
+  }
 }
 
 test "the lens is new each season" {

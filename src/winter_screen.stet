@@ -30,6 +30,9 @@ const envelope: [Str] = [
 
 // The game's latest season has just been sown, from the seed of the one before it.
 pub fn draw(edit page: Frame, game: Game) {
+  // The report never names a hidden variant.
+  claim before Variant.title(variant) { variant.gene is not :leaves | :roots | :crown }
+
   number = game.seasons.size - 1
   (ended, sown) = (game.seasons[number - 1], game.seasons[number])
   paint.heading(edit page, "The winter after season {number}", "Packet {game.packet_number}")

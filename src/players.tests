@@ -1,0 +1,20 @@
+// A player at the real view, for the other tests. A Session runs the view with no terminal.
+import extra/term_ui as ui
+import extra/tui { Frame }
+import ./app { App }
+import ./view { show }
+
+pub data Player { app: App, session: ui.Session }
+
+pub fn Player.new(packet_number: Int, size: (Int, Int) = (80, 24)) -> Player {
+  Player { app: App.new(packet_number), session: ui.Session.new(size) }
+}
+
+// Types the keys, and returns what's then on the screen.
+pub fn Player.frame_after(edit self, keys: Str) -> Frame {
+  @session.send_keys(keys)
+  edit app = @app
+  @session.render((edit provider) => with ui.View = edit provider { show(edit app) })
+}
+
+pub fn Player.press(edit self, keys: Str) -> Text { @frame_after(keys).text() }
