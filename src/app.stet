@@ -25,6 +25,16 @@ pub fn App.new(packet_number: PacketNumber) -> App { App { game: Game.new(packet
 
 // Eats or spares the plant that's up, but asks first if that's the choice that would lose the game.
 pub fn App.choose(edit self, choice: Choice) {
+  // Either the plant gets the fate that was chosen, or the game waits for a yes to that choice.
+  claim if (old @game).stage() is :choosing(at) {
+    @game.current().plants[at].fate == (if choice is :eat { :eaten } else { :spared })
+      or (@game.seasons == old @game.seasons
+        and @question is some(:really_choose(asked, _))
+        and asked == choice)
+  }
+
+  claim Game.decide.calls.size == 1
+
   var after = copy @game
   after.decide(choice)  // allow(slow-guard): it looks at one row, once for each key
   if @game.certain_failure() is none and after.certain_failure() is some(failure) {
@@ -32,6 +42,19 @@ pub fn App.choose(edit self, choice: Choice) {
   } else {
     @game = after
   }
+}
+
+// Makes the choice that the player was asked about.
+pub fn App.confirm_choice(edit self) {
+  claim if old @question is some(:really_choose(choice, _))
+      and (old @game).stage() is :choosing(at) {
+    @game.current().plants[at].fate == (if choice is :eat { :eaten } else { :spared })
+  }
+
+  claim Game.decide.calls.size == 1
+
+  some(:really_choose(choice, _)) = @question else panic("no choice was asked about")
+  @game.decide(choice)  // allow(slow-guard): it looks at one row, once for each key
 }
 
 pub fn App.end_season(edit self) {

@@ -3,6 +3,7 @@ import extra/term_ui as ui
 import extra/tui { Frame }
 import ./app { App, Question, any_packet }
 import ./family_screen
+import ./game { Game }
 import ./garden_screen
 import ./paint { page_columns, page_rows }
 import ./rules_screen
@@ -12,6 +13,20 @@ import ./winter_screen
 
 // This runs again after every key, so change the state only inside a handler.
 pub fn show(edit app: App) {
+  // Only e eats a plant, and only s spares one.
+  claim before App.choose(_, choice) {
+    last ui.is_pressed(key, mods, _) returned true
+      and mods is :plain
+      and key == :char(if choice is :eat { 'e' } else { 's' })
+  }
+
+  // The only other way to decide on a plant is to answer yes.
+  claim before App.confirm_choice(_) {
+    last ui.is_pressed(key, mods, _) returned true and mods is :plain and key == :char('y')
+  }
+
+  claim never uses Game.decide except [App.choose, App.confirm_choice]
+
   ui.with_size((columns, rows) => {
     // The game's keys are off here, so that nobody eats a plant that they can't see.
     if columns < page_columns or rows <= page_rows {
@@ -109,12 +124,12 @@ fn ask(edit app: App, question: Question) {
   ui.dialog("question", "Are you sure?", gap: 1, () => {
     ui.text(warning(question))
     if ui.is_pressed(:char('y'), help: "yes") {
-      app.question = none
       match question {
-        // allow(slow-guard): it looks at one row, once for each key
-        :really_choose(choice, _) => app.game.decide(choice)
+        :really_choose(_, _) => app.confirm_choice()
         :really_quit => ui.quit()
       }
+
+      app.question = none
     }
 
     if ui.is_pressed(:char('n'), help: "no") or ui.is_pressed(:escape) { app.question = none }

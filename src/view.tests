@@ -1,4 +1,5 @@
 import random
+import extra/tui
 import ./gardeners { keep_best, pantry_first }
 import ./genes { Gene, Threat, all_variants }
 import ./model
@@ -285,6 +286,88 @@ test "no run of keys breaks a screen, or changes a choice that was made" (number
       }
     }
   }
+}
+
+// Every key but Ctrl-C and Ctrl-Z, which never reach the view, and some events that aren't keys.
+fn all_events() -> List<tui.Event> {
+  var keys: List<tui.Key> = [
+    :enter,
+    :tab,
+    :backspace,
+    :escape,
+    :up,
+    :down,
+    :left,
+    :right,
+    :home,
+    :end,
+    :page_up,
+    :page_down,
+    :insert,
+    :delete,
+    :function(1),
+  ]
+  for byte in 32..127 { keys.push(:char(Char(u8(byte)))) }
+
+  var events: List<tui.Event> = [
+    :paste("e"),
+    :paste("s"),
+    :paste("y\r"),
+    :mouse(tui.MouseEvent { act: :press(:left), column: 4, row: 23, mods: :plain }),
+    :focus_gained,
+    :focus_lost,
+  ]
+  for key in keys {
+    for mods in [tui.Mods.plain, tui.Mods.alt, tui.Mods.ctrl] {
+      if not (mods is :ctrl and key is :char('c' | 'z')) { events.push(:key(key, mods)) }
+    }
+  }
+
+  events
+}
+
+// A situation in packet 1, the keys that lead to it, and those that should move the game on from
+// there.
+table Situation        | lead_up: Text                | moves: Str {
+  plant_is_up          | "es"                         | "es"
+  reading_rules        | "es?"                        | ""
+  asked_about_choice   | "e".repeat(15)               | "y"
+  asked_about_quitting | "esq"                        | ""
+  row_is_decided       | "ss" + "e".repeat(14)        | "\r"
+  winter               | "ss" + "e".repeat(14) + "\r" | ""
+}
+
+test "no other key, paste or wait moves the game on, or opens the pages that end it" {
+  set_time_limit(120s)
+  situation = each(Situation.all)
+  var start = Player(1)
+  _ = start.press(situation.lead_up)
+  for event in all_events() {
+    var player = Player { ..Player(1), app: start.app }
+    _ = player.press("")
+    player.session.send_event(event)
+    player.session.advance(1h)
+    _ = player.press("")
+
+    is_move = match event {
+      :key(:char(letter), :plain) => situation.moves.char_list().has(letter)
+      :key(:enter, :plain) => situation.moves == "\r"
+      else => false
+    }
+
+    expect (player.app.game.seasons != start.app.game.seasons) == is_move
+    expect player.app.screen is :garden | :winter
+  }
+}
+
+test "a question that's out of sight can't be answered, and comes back" {
+  var player = Player(1)
+  question = player.press("e".repeat(15))
+  player.session.resize((40, 10))
+  _ = player.press("yes")
+  player.session.resize((80, 24))
+  expect player.press("") == question
+  expect player.press("yy").contains("0 spared. 1 still in the ground")
 }
 
 test "a terminal of any size can be drawn on" (columns: u8, rows: u8) {
