@@ -40,4 +40,6 @@
 - The count of variants includes the hidden ones, and a season's count includes plants that died.
   A hidden variant that's lost isn't named until the game is over.
 - The game asks before the choice that makes losing certain, and before quitting a game in progress.
+  On a last chance, that includes a choice after which the row can't both feed the household and
+  leave two parents. It doesn't ask in a season that the weather has already lost.
   In a terminal that's too small, only `q` works, and it doesn't ask.

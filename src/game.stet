@@ -91,11 +91,13 @@ pub fn Game.stage(self) -> Stage {
   if @current().next_up() is some(at) { :choosing(at) } else { :harvested }
 }
 
-// The failure that this season will end in, whatever is done with the plants that are left.
+// It's none as long as some choices for the plants that are left would get through this season.
+// Otherwise it's how the game ends for a gardener who keeps two parents if there are two to keep.
 pub fn Game.certain_failure(self) -> Failure? {
   season = @current()
   if season.count(:spared) + season.count(:waiting) < min_parents { return :too_few_parents }
-  cannot_be_fed = season.food() + season.meals_in_the_ground() < meals_needed
+  parents_to_find = max(min_parents - season.count(:spared), 0)
+  cannot_be_fed = season.most_food(sparing: parents_to_find) < meals_needed
   if cannot_be_fed and @is_last_chance() { :seed_eaten } else { none }
 }
 

@@ -136,3 +136,33 @@ test "until a threat comes, no screen depends on the shields against it" (number
   // It wasn't the same game twice.
   expect one.app.game.seasons[0] != other.app.game.seasons[0]
 }
+
+// Tries every way of deciding on the plants that are left, in a game whose household has already
+// gone hungry. Returns whether any of them survives the season, and checks that the game knows.
+fn can_survive(game: Game) -> Bool {
+  survives = if game.stage() is :harvested {
+    game.current().count(:spared) >= 2 and model.food(game.seasons) >= 24
+  } else {
+    Choice.all.count(choice => {
+      var next = copy game
+      next.decide(choice)
+      can_survive(next)
+    }) > 0
+  }
+
+  expect survives == (game.certain_failure() is none)
+  survives
+}
+
+test "a failure is called certain as soon as no choices can avoid it" {
+  set_time_limit(120s)
+
+  // After a hungry first winter, two parents a year make weak rows, which bad years then thin.
+  // Packets 65, 167, 251 and 258 each have a row that can only just do both of its jobs.
+  number = each(List.filled_by(30, at => at) + [65, 167, 251, 258])
+  _ = play(number, (game, _) => {
+    if game.seasons.size == 1 { return :spare }
+    if game.current().count(:waiting) <= 9 { _ = can_survive(game) }
+    if game.current().count(:spared) < 2 { :spare } else { :eat }
+  })
+}

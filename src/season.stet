@@ -80,6 +80,12 @@ pub fn Season.meals_in_the_ground(self) -> Int {
   @plants.sum(plant => if plant.fate is :waiting { plant.meals() } else { 0 })
 }
 
+// The most that the household can have for this winter, if so many more plants are to be spared.
+pub fn Season.most_food(self, sparing: Size) -> Int {
+  meals = @plants.filter(plant => plant.fate is :waiting).map(plant => plant.meals())
+  @food() + @meals_in_the_ground() - meals.sorted().first_items(sparing).sum()
+}
+
 pub fn Season.is_hungry(self) -> Bool { @food() < meals_needed }
 
 // The meals that the next season starts with.

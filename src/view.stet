@@ -116,7 +116,8 @@ fn ending_keys(edit app: App) {
 
 table warning(question: Question) -> Str {
   :really_choose(_, :too_few_parents) => "It takes two plants to set seed. If you eat this one, the strain ends here."
-  :really_choose(_, :seed_eaten)      => "If you spare this one, the household will go hungry again, and eat the seed."
+  :really_choose(:eat, :seed_eaten)   => "If you eat this one, you can't both feed the household and keep two plants to set seed."
+  :really_choose(:spare, :seed_eaten) => "If you spare this one, the household will go hungry again, and eat the seed."
   :really_quit                        => "If you quit now, this garden won't be saved."
 }
 

@@ -244,6 +244,30 @@ test "nor can one starve the household" {
   expect player.press("n" + "e".repeat(16) + "\r").contains("The household was fed")
 }
 
+// Goes hungry in the first season, and then spares each row's first two plants.
+fn Player.scrape_through(edit self, until_season: Int) {
+  _ = @press("s".repeat(16) + "\r\r")
+  for _ in 2..until_season { _ = @press("ss" + "e".repeat(14) + "\r\r") }
+}
+
+test "it asks before sparing a plant that the household needs, though others could still feed it" {
+  // The row has 14 meals and the pantry 12, so both parents have to be among those that make one.
+  var player = Player(251)
+  player.scrape_through(until_season: 5)
+  expect player.press("").contains("It would make 2 meals.")
+  expect player.press("s").contains("If you spare this one")
+  expect player.press("nesseeeeee\r").contains("The household was fed")
+}
+
+test "it asks before eating the only plant that the household could do without" {
+  // The household is two meals short, and the last three plants make one, two and two.
+  var player = Player(65)
+  player.scrape_through(until_season: 4)
+  expect player.press("eeeeee").contains("22 of 24 needed")
+  expect player.press("e").contains("If you eat this one, you can't both")
+  expect player.press("nses\r").contains("The household was fed")
+}
+
 test "q asks first, unless there's nothing to lose" {
   var fresh = Player(1), busy = Player(1), done = Player(1)
   _ = fresh.press("q")
