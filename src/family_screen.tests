@@ -40,6 +40,8 @@ test "a variant is only called lost above the first generation that lacks it" {
     named = all_variants.filter(variant => line.contains(variant.title()))
     expect named.all(variant => lost.has(variant))
     expect named.size == lost.size or line.contains("and {lost.size - named.size} more")
+    expect line.contains("lost ") == not lost.is_empty()
+    expect line.contains(" more") == (named.size < lost.size)
   }
 }
 

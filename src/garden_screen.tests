@@ -52,6 +52,40 @@ fn check_card(page: Frame, game: Game, at: Size) {
   })
 }
 
+// The warning is only for the variants that the gardener can see in every plant.
+fn check_warning(page: Frame, season: Season, at: Size) {
+  others = List
+    .filled_by(16, other => other)
+    .filter(other => other != at and season.plants[other].fate is :spared | :waiting)
+    .map(other => season.plants[other])
+  var last_of = List<Text>()
+  for gene in Gene.all {
+    if model.is_hidden(gene) and season.threat.map(threat => model.hidden_gene(threat)) != gene {
+      continue
+    }
+
+    for rank in model.ranks(season.plants[at], gene) {
+      if model.copies(others, gene, rank) == 0 { last_of.push_unique(gene.variant_names[rank]) }
+    }
+  }
+
+  line = read_rows(page, card_column)[16]
+  if last_of.is_empty() {
+    expect not line.contains("!")
+  } else {
+    names = if last_of.size > 2 { "{last_of.size} variants" } else { last_of.join(" and ") }
+    expect line == "! Eat it and you lose {names} for good."
+  }
+}
+
+fn check_flowers(page: Frame, row: [Plant], generation: Size) {
+  screen = page.text()
+  expect screen.contains("in flower") == (row.count(plant => plant.fate is :spared) >= 2)
+  for at, plant in row {
+    expect screen.words().has(plant_name(generation, at)) == (plant.fate is :spared)
+  }
+}
+
 fn check_row(page: Frame, row: [Plant]) {
   up = row.find_where(plant => plant.fate is :waiting)
   expect read_rows(page)[18]
@@ -89,7 +123,13 @@ fn check_household(page: Frame, game: Game) {
 fn check_garden(game: Game) {
   page = drawn((edit blank) => draw(edit blank, game, Lens()))
   check_header(page, game)
-  if game.stage() is :choosing(at) { check_card(page, game, at) }
+  if game.stage() is :choosing(at) {
+    check_card(page, game, at)
+    check_warning(page, game.current(), at)
+  } else {
+    check_flowers(page, game.current().plants, game.seasons.size - 1)
+  }
+
   check_row(page, game.current().plants)
   check_household(page, game)
 }
@@ -114,4 +154,12 @@ test "so does the garden of a household that has gone hungry, or of an inbred st
   }
 
   expect game.seasons[0].is_hungry() and game.current().plants.any(plant => model.is_inbred(plant))
+}
+
+test "so does a garden in which every plant is eaten" {
+  var game = Game.new(each(1..=4))
+  while game.stage() is :choosing(_) {
+    game.decide(:eat)
+    check_garden(game)
+  }
 }

@@ -1,6 +1,6 @@
 import ./gardeners { careful, keep_best, play, random_game }
 import ./model
-import ./pages { drawn, read_rows, squeezed }
+import ./pages { drawn, read_cells, read_rows, squeezed }
 
 // The letter's table, from its heading down.
 fn expected_table(game: Game) -> List<Text> {
@@ -79,4 +79,11 @@ test "a term is met by exactly what it needs" {
   }))
 
   expect rows[0] == "✓ needs 20" and rows[1] == "✗ needs 20"
+}
+
+test "a gain is green, and a loss is red" {
+  for (game, sign, style) in [(play(2, careful), '+', good), (random_game(0), '-', bad)] {
+    cell = read_cells(drawn((edit page) => draw(edit page, game)))[19][note_column]
+    expect cell.glyph == sign and cell.style.color == style.color
+  }
 }

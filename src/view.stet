@@ -95,6 +95,9 @@ fn handle_keys(edit app: App) {
 }
 
 fn garden_keys(edit app: App) {
+  // One press never decides on two plants.
+  claim App.choose.calls.size <= ui.is_pressed.calls.count(call => call.result == true)
+
   match app.game.stage() {
     :choosing(at) => {
       if ui.is_pressed(:char('e'), help: "eat it") { app.choose(:eat) }

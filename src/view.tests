@@ -210,6 +210,9 @@ test "r starts the same packet again, and n another" {
   key = each("r", "n")
   expect player.press(key).contains("Season 1 of 8")
   expect (player.app.game.packet_number == 123_456) == (key == "r")
+
+  var fresh = Player(player.app.game.packet_number)
+  expect player.press("") == fresh.press("")
 }
 
 test "the arrows move over the family chart, and stop at its edges" {
@@ -218,6 +221,7 @@ test "the arrows move over the family chart, and stop at its edges" {
   expect player.press("\r").contains("Ivy, child of H")
   expect player.press("\x1b[B" + "\x1b[C".repeat(20)).contains("Ira, child of H")
   expect player.press("\x1b[A".repeat(20) + "\x1b[D").contains("Ava, from the library's packet")
+  expect player.press("\x1b[B" + "\x1b[D".repeat(20)).contains("Bea, child of A")
 }
 
 test "the last page marks every variant that was lost, and leads back to the letter" {
@@ -276,6 +280,27 @@ test "q asks first, unless there's nothing to lose" {
   _ = done.finish(keeping: 3)
   _ = done.press("q")
   expect fresh.session.has_quit() and busy.session.has_quit() and done.session.has_quit()
+}
+
+test "q asks at the end of a row, in winter and at the start of a later season" {
+  var player = Player(1)
+  _ = player.press("ss" + "e".repeat(14) + each("", "\r", "\r\r"))
+  expect player.press("q").contains("won't be saved") and not player.session.has_quit()
+}
+
+test "q asks in the last winter too, since the verdict is still to come" {
+  var player = Player(1)
+  row = "ss" + "e".repeat(14) + "\r"
+  expect player.press((row + "\r").repeat(7) + row).contains("due back at the library")
+  expect player.press("q").contains("won't be saved") and not player.session.has_quit()
+}
+
+test "q doesn't ask in a terminal that's too small" {
+  var player = Player(1)
+  _ = player.press("es")
+  player.session.resize((40, 10))
+  _ = player.press("q")
+  expect player.session.has_quit()
 }
 
 test "? shows all of the rules, and the garden waits behind them" {
