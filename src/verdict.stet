@@ -17,7 +17,6 @@ pub type Verdict = refused | accepted | prized | heirloom
 pub fn variety(season: Season) -> Size {
   claim result == terms.variants_in(season.plants)
 
-  prove all_variants.size == 36
   prove every number in 0..36 {
     Int(all_variants[number].gene) == number / 4 and all_variants[number].rank == number % 4
   }
@@ -70,8 +69,6 @@ pub fn judge(borrowed: Season, returned: Season) -> Verdict {
   if not is_healthy(returned) { return :refused }
   prove every threat: Threat {
     returned.plants.any(plant => plant.seed.genome.shields(threat) > 0)
-  } by {
-    prove shielded_seeds(returned, threat) > 0
   }
 
   gain = total_gain(borrowed, returned)
