@@ -39,6 +39,8 @@
   its average plant has gained 8 points over the three traits, and an heirloom at 14.
 - The count of variants includes the hidden ones, and a season's count includes plants that died.
   A hidden variant that's lost isn't named until the game is over.
+- A dry year or a blight reveals only the gene that shields from it, and only in that season's
+  plants. Hidden genes always count toward a plant's traits and toward whether it's inbred.
 - The game asks before the choice that makes losing certain, and before quitting a game in progress.
   On a last chance, that includes a choice after which the row can't both feed the household and
   leave two parents. It doesn't ask in a season that the weather has already lost.

@@ -28,15 +28,34 @@ It needs a terminal of at least 80 by 24. A game isn't saved.
 - Eating a plant adds its meals to the household's food once, and sparing it adds none. Only meals
   that weren't needed carry over. How many meals a plant makes is only tested.
 - No later move in a game changes a plant that was eaten or spared, or that died.
+- A plant is eaten only after an `e`, and spared only after an `s`, or else after a `y` to the
+  question about that choice. This trusts the terminal library to say which key was pressed. That a
+  key does work, and that a question is still about the same plant when you answer, are only tested.
+- Each row, and the packet that goes back, is exactly the seed that the row before it set, with none
+  dropped or doubled. The packet goes back only after eight seasons, with every plant decided.
+- The letter's verdict compares that packet with the borrowed one. It's a refusal just when the
+  packet has fewer than 20 variants, or fewer than 4 seeds shielded from some threat. Otherwise it's
+  prized at a gain of 8 points a plant, and an heirloom at 14. The words and figures on the letter,
+  and that the page of rules gives the same terms, are only tested.
+- A row's variety, trait totals, shielded seeds, copies of each variant and lost variants are
+  counted correctly. Putting them on a screen is only tested.
+- The garden looks up a variant's name or effect only if the plant that's up has it, and it's
+  visible or the weather or the lens has revealed it. The winter report looks up no hidden variant's
+  name. Other ways to give a gene away, such as a count, a color or the picture, are only tested,
+  and so is that the lens is used on the plant that's up and forgets it the next season.
 
 ## What's only tested
 
-- That inheritance is fair, and what the genes and the weather do to a plant.
-- When a game is lost, and the library's verdict. Both have claims, but those share their counting
-  with the code.
-- The screens and keys: that the charts match the game, that hidden genes stay hidden, and that only
-  your own key makes a choice.
+- That inheritance is fair, what the borrowed packet holds, and what the weather does to a plant.
+- When a game is lost to hunger. That has a claim, but it shares its counting with the code. The
+  question before a losing choice is tested by trying every way to finish some thin rows.
+- The garden, the winter report, the letter and both pages of the family chart. They're compared
+  with a plain model (src/model.tests) in generated games.
+- That hidden genes don't show in any other way. Two games that differ only in their shields against
+  a threat have to look the same until it comes, with no lens. The family chart shows every gene,
+  and no key opens it during a game.
 - The balance. Over 60 packets, sparing only the best three plants never makes a healthy strain, and
   a careful gardener usually makes a prized one.
 
-Indexes and arithmetic that the compiler can't prove safe are checked at run time.
+The proofs are about calls that return, and don't rule out a panic. Indexes, arithmetic and
+preconditions that the compiler can't prove safe are checked at run time.
