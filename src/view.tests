@@ -166,6 +166,14 @@ test "winter warns of hunger" {
   expect player.press("s".repeat(16) + "\r").contains("went hungry, 12 meals short")
 }
 
+test "the last winter has no next time to warn of, and no spring to go on to" {
+  var player = Player(1)
+  row = "ss" + "e".repeat(14) + "\r"
+  screen = player.press("e".repeat(14) + "ss\r" + ("\r" + row).repeat(7))
+  expect screen.contains("went hungry, 6 meals short.") and screen.contains("due back")
+  expect not screen.contains(each("Next time", "spring"))
+}
+
 test "winter names just the visible variants that died out" (number: u16) {
   var player = Player(number)
   screen = player.press("ss" + "e".repeat(14) + "\r")
