@@ -174,6 +174,29 @@ test "the last winter has no next time to warn of, and no spring to go on to" {
   expect not screen.contains(each("Next time", "spring"))
 }
 
+test "a winter looks ahead to another season just when Enter leads to one" (number: u16) {
+  set_time_limit(120s)
+
+  // The household is left to go hungry in this season, or with 9 in none.
+  lean_season = each(1, 7, 8, 9)
+  var player = Player(number)
+  while player.app.screen is not :verdict {
+    edit game = player.app.game
+    is_lean = game.seasons.size == lean_season
+    while game.stage() is :choosing(at) {
+      game.decide(if is_lean { :spare } else { pantry_first(game, at) })
+    }
+
+    is_hungry = model.food(game.seasons) < 24
+    winter = squeezed(player.press("\r"))
+    if player.app.screen is :verdict { return }
+    goes_on = player.press("\r").contains("still in the ground")
+    expect winter.contains("spring") == goes_on and winter.contains("almanac") == goes_on
+    expect winter.contains("eat the seed") == (goes_on and is_hungry)
+    expect winter.contains("due back") == not goes_on
+  }
+}
+
 test "winter names just the visible variants that died out" (number: u16) {
   var player = Player(number)
   screen = player.press("ss" + "e".repeat(14) + "\r")
