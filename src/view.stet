@@ -72,7 +72,10 @@ fn handle_keys(edit app: App) {
 
   match app.screen {
     :garden => garden_keys(edit app)
-    :winter => if ui.is_pressed(:enter, help: "go on to spring") { app.end_winter() }
+    :winter => {
+      help = if app.game.stage() is :returned { "return the packet" } else { "go on to spring" }
+      if ui.is_pressed(:enter, help: help) { app.end_winter() }
+    }
     :verdict => {
       if ui.is_pressed(:enter, help: "family chart") { app.open_family_chart() }
       ending_keys(edit app)

@@ -40,7 +40,8 @@ pub fn draw(edit page: Frame, game: Game) {
   for row, line in envelope { page.put(2, 3 + row, line, soil) }
   page.put(6, 8, "harvest  {number}", muted)
 
-  paint.paragraph(edit page, text_column, 3, text_width, [household_news(ended)])
+  is_last = game.stage() is :returned
+  paint.paragraph(edit page, text_column, 3, text_width, [household_news(ended, is_last)])
   paint.paragraph(edit page, text_column, 6, text_width, [run(crossing_news(ended, number - 1))])
   for wanted in Trait.all { draw_trait(edit page, 10 + Int(wanted), wanted, ended, sown) }
 
@@ -54,10 +55,11 @@ pub fn draw(edit page: Frame, game: Game) {
   page.put(text_column, 20, forecast(game), strong)
 }
 
-fn household_news(ended: Season) -> Run {
+fn household_news(ended: Season, is_last_winter: Bool) -> Run {
   if ended.is_hungry() {
     short = (meals_needed - ended.food()).with_noun("meal", "meals")
-    return run("The household went hungry, {short} short. Next time, they'll eat the seed.", bad)
+    warning = if is_last_winter { "" } else { " Next time, they'll eat the seed." }
+    return run("The household went hungry, {short} short.{warning}", bad)
   }
 
   left = ended.leftovers().with_noun("meal", "meals")

@@ -13,7 +13,8 @@ fn check_report(game: Game) {
   spare = model.food(game.seasons[..number]) - 24
   expect squeezed(rows[3..6].join(" "))
     == if spare < 0 {
-      "The household went hungry, {(-spare).with_noun("meal", "meals")} short. Next time, they'll eat the seed."
+      "The household went hungry, {(-spare).with_noun("meal", "meals")} short."
+        + if number < 8 { " Next time, they'll eat the seed." } else { "" }
     } else {
       "The household was fed, with {min(spare, 12).with_noun("meal", "meals")} left in the pantry."
     }
