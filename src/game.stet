@@ -59,7 +59,14 @@ pub type Game {
       and every at in 0..(old @seasons.size - 1) { @seasons[at] == (old @seasons)[at] }
   }
 
+// No plant has been eaten or spared yet.
+spec fn is_undecided(season: Season) -> Bool {
+  every plant in season.plants { plant.fate is :waiting | :died }
+}
+
 pub fn Game.new(packet_number: PacketNumber) -> Game {
+  claim result.seasons.size == 1 and is_undecided(result.seasons[0])
+
   var rng = random.new(packet_number)
   weather = draw_weather(edit rng)
   seeds = borrow_packet(edit rng)
@@ -118,6 +125,11 @@ pub fn Game.decide(edit self, choice: Choice) {
           + if choice is :eat { @current().plants[at].meals() } else { 0 }
   }
 
+  // It reaches no other plant.
+  claim every at, plant in (old self).current().plants {
+    (old self).stage() == :choosing(at) or @current().plants[at] == plant
+  }
+
   @seasons[@seasons.size - 1].decide(choice)
 }
 
@@ -136,6 +148,9 @@ pub fn Game.end_season(edit self) {
   claim @stage() is :failed(_)
     or (@seasons.size == old @seasons.size + 1
       and @current().pantry == (old self).current().leftovers())
+
+  // Every choice in the next row is left to the gardener.
+  claim @stage() is :failed(_) or is_undecided(@current())
 
   // The next row, or the packet that goes back, is exactly the seed that this row's crosses made.
   claim save_seed.calls.size == 1

@@ -7,8 +7,11 @@ import screen_io { ScreenIo }
 import terminal
 import extra/term_ui as ui
 import ./app { App, any_packet }
-import ./game { PacketNumber }
+import ./game { Game, PacketNumber }
 import ./view
+
+// The view has the claims about which keys decide on a plant, so nothing may go around it.
+claim never uses Game.decide except [view.show]
 
 // Save Seed or Eat It: a gardening game in which each plant is either dinner or a parent.
 data Options {

@@ -41,7 +41,13 @@ pub fn Season.sow(seeds: [Seed], threat: Threat?, pantry: Pantry, edit rng: Rng)
 pub fn Season.count(self, fate: Fate) -> Size { @plants.count(plant => plant.fate == fate) }
 
 // The position of the plant that's up now, or none once all have been decided.
-pub fn Season.next_up(self) -> Size? { @plants.find_where(plant => plant.fate is :waiting) }
+pub fn Season.next_up(self) -> Size? {
+  // The plants come up in order, and no living one is passed over.
+  claim if result is some(up) { up < @plants.size and @plants[up].fate is :waiting }
+  claim every at in 0..(result else @plants.size) { @plants[at].fate is not :waiting }
+
+  @plants.find_where(plant => plant.fate is :waiting)
+}
 
 // Eats or spares the plant that's up.
 pub fn Season.decide(edit self, choice: Choice) {
