@@ -25,6 +25,9 @@ pub fn App.new(packet_number: PacketNumber) -> App { App { game: Game.new(packet
 
 // Eats or spares the plant that's up, but asks first if that's the choice that would lose the game.
 pub fn App.choose(edit self, choice: Choice) {
+  // An open question stays about the plant that it was asked about.
+  proved require @question is none
+
   // Either the plant gets the fate that was chosen, or the game waits for a yes to that choice.
   claim if (old @game).stage() is :choosing(at) {
     @game.current().plants[at].fate == (if choice is :eat { :eaten } else { :spared })
@@ -44,8 +47,13 @@ pub fn App.choose(edit self, choice: Choice) {
   }
 }
 
-// Makes the choice that the player was asked about.
+// Makes the choice that the player was asked about, and closes the question.
 pub fn App.confirm_choice(edit self) {
+  proved require @question is some(:really_choose(_, _))
+
+  // So one yes can't decide on a second plant.
+  claim @question is none
+
   claim if old @question is some(:really_choose(choice, _))
       and (old @game).stage() is :choosing(at) {
     @game.current().plants[at].fate == (if choice is :eat { :eaten } else { :spared })
@@ -53,11 +61,13 @@ pub fn App.confirm_choice(edit self) {
 
   claim Game.decide.calls.size == 1
 
-  some(:really_choose(choice, _)) = @question else panic("no choice was asked about")
+  some(:really_choose(choice, _)) = @question.take() else panic("no choice was asked about")
   @game.decide(choice)  // allow(slow-guard): it looks at one row, once for each key
 }
 
 pub fn App.end_season(edit self) {
+  proved require @question is none
+
   @game.end_season()  // allow(slow-guard): it looks at one row, once a season
   @lens = Lens()
   @screen = if @game.stage() is :failed(_) { :verdict } else { :winter }

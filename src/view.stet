@@ -38,7 +38,7 @@ pub fn show(edit app: App) {
     margins = ((columns - page_columns) / 2, (rows - page_rows - 1) / 2)
     ui.column(padding: margins, () => {
       ui.canvas(height: :fixed(page_rows), (edit page) => draw(edit page, app))
-      handle_keys(edit app)
+      if app.question is none { handle_keys(edit app) }
       if ui.is_pressed(:char('q'), help: "quit") {
         if app.has_progress_to_lose() { app.question = :really_quit } else { ui.quit() }
       }
@@ -46,7 +46,7 @@ pub fn show(edit app: App) {
       ui.row(padding: (1, 0), () => ui.key_help())
     })
 
-    if app.question is some(question) { ask(edit app, question) }
+    ask(edit app)
   })
 }
 
@@ -62,6 +62,8 @@ fn draw(edit page: Frame, app: App) {
 }
 
 fn handle_keys(edit app: App) {
+  proved require app.question is none
+
   if app.is_reading_rules {
     if ui.is_pressed(:enter, help: "play") or ui.is_pressed(:escape) {
       app.is_reading_rules = false
@@ -98,14 +100,18 @@ fn handle_keys(edit app: App) {
 }
 
 fn garden_keys(edit app: App) {
+  proved require app.question is none
+
   // One press never decides on two plants.
   claim App.choose.calls.size <= ui.is_pressed.calls.count(call => call.result == true)
 
   match app.game.stage() {
     :choosing(at) => {
-      if ui.is_pressed(:char('e'), help: "eat it") { app.choose(:eat) }
-      if ui.is_pressed(:char('s'), help: "spare it to flower") { app.choose(:spare) }
-      if app.lens.can_examine(at)
+      if ui.is_pressed(:char('e'), help: "eat it") {
+        app.choose(:eat)
+      } else if ui.is_pressed(:char('s'), help: "spare it to flower") {
+        app.choose(:spare)
+      } else if app.lens.can_examine(at)
           and ui.is_pressed(:char('l'), help: "lens ({app.lens.looks_left()} left)") {
         app.lens.examine(at)
       }
@@ -127,16 +133,17 @@ table warning(question: Question) -> Str {
   :really_quit                        => "If you quit now, this garden won't be saved."
 }
 
-fn ask(edit app: App, question: Question) {
+fn ask(edit app: App) {
+  if app.question is none { return }
   ui.dialog("question", "Are you sure?", gap: 1, () => {
+    // It's read in here, so that no later run of this closure can answer it again.
+    question = app.question else return
     ui.text(warning(question))
     if ui.is_pressed(:char('y'), help: "yes") {
       match question {
         :really_choose(_, _) => app.confirm_choice()
         :really_quit => ui.quit()
       }
-
-      app.question = none
     }
 
     if ui.is_pressed(:char('n'), help: "no") or ui.is_pressed(:escape) { app.question = none }

@@ -450,6 +450,15 @@ test "a question that's out of sight can't be answered, and comes back" {
   expect player.press("yy").contains("0 spared. 1 still in the ground")
 }
 
+test "a key that arrives along with a resize doesn't get past the question" {
+  var player = Player(1)
+  question = player.press("e".repeat(15))
+  player.session.resize((40, 10))
+  _ = player.press("")
+  player.session.resize((80, 24))
+  expect player.press(each("e", "s", "l", "?", "q")) == question
+}
+
 test "a terminal of any size can be drawn on" (columns: u8, rows: u8) {
   var player = Player(1, (Int(columns), Int(rows)))
   _ = player.press("eq")
