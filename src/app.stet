@@ -68,6 +68,9 @@ pub fn App.confirm_choice(edit self) {
 pub fn App.end_season(edit self) {
   proved require @question is none
 
+  // The lens knows a plant by its position, so it mustn't carry a look over to the next row.
+  claim @lens.is_unused()
+
   @game.end_season()  // allow(slow-guard): it looks at one row, once a season
   @lens = Lens()
   @screen = if @game.stage() is :failed(_) { :verdict } else { :winter }

@@ -11,6 +11,8 @@ pub type Lens { examined: List<Size> = [] }
 
 pub fn Lens.new() -> Lens { Lens {} }
 
+pub spec fn Lens.is_unused(self) -> Bool { @examined.is_empty() }
+
 pub fn Lens.looks_left(self) -> Int { looks_per_season - @examined.size }
 
 pub fn Lens.can_examine(self, at: Size) -> Bool { @looks_left() > 0 and not @examined.has(at) }

@@ -7,6 +7,7 @@ import ./game { Game }
 import ./garden_screen
 import ./paint { page_columns, page_rows }
 import ./rules_screen
+import ./sight { Lens }
 import ./variants_screen
 import ./verdict_screen
 import ./winter_screen
@@ -26,6 +27,13 @@ pub fn show(edit app: App) {
   }
 
   claim never uses Game.decide except [App.choose, App.confirm_choice]
+
+  // Only l uses the lens.
+  claim before Lens.examine(_, _) {
+    last ui.is_pressed(key, mods, _) returned true and mods is :plain and key == :char('l')
+  }
+
+  claim never uses Lens.examine except [garden_keys]
 
   ui.with_size((columns, rows) => {
     // The game's keys are off here, so that nobody eats a plant that they can't see.
@@ -104,6 +112,9 @@ fn garden_keys(edit app: App) {
 
   // One press never decides on two plants.
   claim App.choose.calls.size <= ui.is_pressed.calls.count(call => call.result == true)
+
+  // The lens is only ever used on the plant that's up.
+  claim before Lens.examine(_, at) { (old app).game.stage() == :choosing(at) }
 
   match app.game.stage() {
     :choosing(at) => {
