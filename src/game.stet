@@ -3,6 +3,7 @@ import random { Rng }
 import ./breeding { borrow_packet, is_bred_from, min_parents, packet_size, save_seed }
 import ./genes { Threat, Variant }
 import ./season { Choice, Season, meals_needed, pantry_size }
+import ./terms
 
 pub const season_count = 8
 
@@ -66,6 +67,7 @@ spec fn is_undecided(season: Season) -> Bool {
 
 pub fn Game.new(packet_number: PacketNumber) -> Game {
   claim result.seasons.size == 1 and is_undecided(result.seasons[0])
+  claim result.seasons[0].pantry == 12
 
   var rng = random.new(packet_number)
   weather = draw_weather(edit rng)
@@ -110,6 +112,10 @@ pub fn Game.certain_failure(self) -> Failure? {
 
 // The household puts up with one hungry winter. In a second, it eats the seed.
 pub fn Game.is_last_chance(self) -> Bool {
+  claim result == any at in 0..@seasons.size - 1 {
+    terms.goes_hungry(@seasons[at].pantry, @seasons[at].plants)
+  }
+
   @seasons[..@seasons.size - 1].any(season => season.is_hungry())
 }
 
@@ -143,6 +149,10 @@ pub fn Game.end_season(edit self) {
   claim (@stage() is :failed(_))
     == ((old self).current().count(:spared) < 2
       or ((old self).current().is_hungry() and (old self).is_last_chance()))
+
+  // The reason that it gives is a true one.
+  claim if @stage() == :failed(:seed_eaten) { (old self).current().is_hungry() }
+  claim if @stage() == :failed(:too_few_parents) { (old self).current().count(:spared) < 2 }
 
   // Otherwise it moves on, and the next season gets only the meals that weren't needed.
   claim @stage() is :failed(_)

@@ -34,6 +34,9 @@ pub fn Plant.is_weak(self) -> Bool { @is_ailing or @seed.genome.is_inbred() }
 
 // Size counts for twice as much as flavor, so the best parents are also the best dinners.
 pub fn Plant.meals(self) -> Int {
+  // Every plant is worth eating.
+  claim 1 <= result <= 8
+
   full = 2 + (2 * @seed.genome.score(:size) + @seed.genome.score(:flavor)) / 7
   if @is_weak() { full.ceil_div(2) } else { full }
 }

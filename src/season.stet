@@ -78,6 +78,8 @@ pub fn Season.decide(edit self, choice: Choice) {
 
 // The meals that the household has so far for this winter.
 pub fn Season.food(self) -> Int {
+  claim result == terms.food(@pantry, @plants)
+
   @pantry + @plants.sum(plant => if plant.fate is :eaten { plant.meals() } else { 0 })
 }
 
@@ -92,11 +94,18 @@ pub fn Season.most_food(self, sparing: Size) -> Int {
   @food() + @meals_in_the_ground() - meals.sorted().first_items(sparing).sum()
 }
 
-pub fn Season.is_hungry(self) -> Bool { @food() < meals_needed }
+pub fn Season.is_hungry(self) -> Bool {
+  claim result == terms.goes_hungry(@pantry, @plants)
+
+  @food() < meals_needed
+}
 
 // The meals that the next season starts with.
 pub fn Season.leftovers(self) -> Pantry {
   claim result == 0 or result <= @food() - meals_needed
+
+  // No meal is thrown out while the pantry has room for it.
+  claim result == 12 or result >= terms.food(@pantry, @plants) - 24
 
   (@food() - meals_needed).clamp(0, pantry_size)
 }

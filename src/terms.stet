@@ -1,4 +1,5 @@
-// What a row has in it, and the library's terms, as NOTES.md gives them. Only claims use this.
+// What a row has in it, and the library's and the household's terms, as NOTES.md gives them. Only
+// claims use this.
 //
 // This reads a plant's genes for itself, and has its own numbers. Keep it apart from the code that
 // it checks, or one slip would change both.
@@ -83,3 +84,10 @@ pub spec fn gain(borrowed: [Plant], returned: [Plant]) -> Int {
     + points_in(returned, :earliness)
     - points_in(borrowed, :earliness)
 }
+
+// What the household has for the winter. This takes each plant's meals from the code.
+pub spec fn food(pantry: Int, row: [Plant]) -> Int {
+  pantry + row.sum(plant => if plant.fate is :eaten { plant.meals() } else { 0 })
+}
+
+pub spec fn goes_hungry(pantry: Int, row: [Plant]) -> Bool { food(pantry, row) < 24 }
