@@ -2,6 +2,7 @@
 import random { Rng }
 import ./breeding { borrow_packet, is_bred_from, min_parents, packet_size, save_seed }
 import ./genes { Threat, Variant }
+import ./plant { is_fairly_treated }
 import ./season { Choice, Season, meals_needed, pantry_size }
 import ./terms
 
@@ -39,6 +40,9 @@ pub type Game {
 
   // Each season has the weather that was forecast for it, and the library's trial harms no seed.
   claim every at, season in @seasons { season.threat == (@weather.get(at) else none) }
+  claim every season in @seasons {
+    every plant in season.plants { is_fairly_treated(plant, season.threat) }
+  }
 
   // A season is only left behind once every plant in it has been decided.
   claim every at in 1..@seasons.size {

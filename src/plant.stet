@@ -1,6 +1,7 @@
 // A seed, the plant that it becomes in a season's weather, and what that plant is worth as dinner.
 import random { Rng }
 import ./genes { Genome, Threat }
+import ./terms
 
 // Positions in the previous season's row.
 pub data Parents { mother: Size, father: Size }
@@ -19,10 +20,19 @@ pub const full_shield = 2
 // A plant with no shield lives only by outgrowing the threat. Its chance is its earliness in this.
 const outgrow_odds = 20
 
+// A fair year harms no plant, and a bad one kills only those with no shield against it.
+pub spec fn is_fairly_treated(plant: Plant, threat: Threat?) -> Bool {
+  match threat {
+    none => plant.fate is not :died and not plant.is_ailing
+    some(faced) => plant.fate is not :died or not terms.has_shield(plant.seed.genome, faced)
+  }
+}
+
 // `threat` is none in a fair year.
 pub fn sprout(seed: Seed, threat: Threat?, edit rng: Rng) -> Plant {
   claim result.seed == seed
   claim result.fate is :waiting | :died
+  claim is_fairly_treated(result, threat)
 
   faced = threat else return Plant { seed }
   shields = seed.genome.shields(faced)

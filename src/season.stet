@@ -1,7 +1,7 @@
 // One season: a row of plants to decide on in turn, and the household that eats from it.
 import random { Rng }
 import ./genes { Threat, Variant }
-import ./plant { Fate, Plant, Seed, sprout }
+import ./plant { Fate, Plant, Seed, is_fairly_treated, sprout }
 import ./terms
 
 // What the household eats between one season and the next.
@@ -26,6 +26,8 @@ pub type Season {
 pub fn Season.sow(seeds: [Seed], threat: Threat?, pantry: Pantry, edit rng: Rng) -> Season {
   claim result.threat == threat and result.pantry == pantry and result.plants.size == seeds.size
   claim every plant in result.plants { seeds.has(plant.seed) and plant.fate is :waiting | :died }
+
+  claim every plant in result.plants { is_fairly_treated(plant, threat) }
 
   // Every seed is sown just once, so none is dropped, and none is doubled.
   claim is_permutation(result.plants.map(plant => plant.seed), seeds)
