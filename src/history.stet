@@ -9,6 +9,9 @@ pub fn lost_between(earlier: Season, later: Season) -> List<Variant> {
     if earlier.has(variant) and not later.has(variant) { result.has(variant) }
   }
 
+  // None is counted twice.
+  claim every variant in result { result.count(other => other == variant) == 1 }
+
   all_variants.filter(variant => earlier.has(variant) and not later.has(variant))
 }
 
