@@ -7,6 +7,12 @@
   doesn't have to be better than the one you borrowed, though that earns a higher honor.
 - **What if the household isn't fed?** The spec doesn't say. Here it puts up with one hungry winter,
   and eats the seed in the second, which ends the game.
+- **Should the game say when it can no longer be won?** Here it doesn't. A season that's lost before
+  its first choice is played out with no notice, and so is a game whose strain is already too narrow
+  to be accepted. It could say so and offer to skip to the letter, but for a lost shield that would
+  give a hidden gene away.
+- **Should every way to quit ask first?** A game isn't saved. Here `q` asks, but not in a terminal
+  that's too small, and Ctrl-C never does. Both could.
 
 ## What must always hold
 
@@ -41,7 +47,10 @@
   A hidden variant that's lost isn't named until the game is over.
 - A dry year or a blight reveals only the gene that shields from it, and only in that season's
   plants. Hidden genes always count toward a plant's traits and toward whether it's inbred.
-- The game asks before the choice that makes losing certain, and before quitting a game in progress.
+- The game asks before the choice that makes it certain to end this season with nothing to return.
   On a last chance, that includes a choice after which the row can't both feed the household and
-  leave two parents. It doesn't ask in a season that the weather has already lost.
-  In a terminal that's too small, only `q` works, and it doesn't ask.
+  leave two parents. It doesn't ask in a season that's already lost, or before a choice that only
+  makes the library's refusal certain.
+- In a terminal that's too small, only `q` and Ctrl-C work.
+- Each average and each change is rounded to a tenth by itself, so the figures on a page needn't add
+  up. The verdict goes by the exact gain, and always agrees with the letter's "In all".

@@ -25,12 +25,17 @@ It needs a terminal of at least 80 by 24. A game isn't saved.
 - Every seed that you grow after the first season gets one copy of each gene from each of two
   different plants that you spared the season before. So an eaten plant has no offspring.
 - A variant that has died out never returns, and nor does one that no spared plant carries.
-- Eating a plant adds its meals to the household's food once, and sparing it adds none. Only meals
-  that weren't needed carry over. How many meals a plant makes is only tested.
+- Eating a plant adds its meals to the household's food once, and sparing it adds none. The pantry
+  starts with 12, and keeps just the meals beyond the 24 that were needed, up to 12. A plant makes
+  from 1 to 8 meals. Just how many is only tested.
+- A game ends early just when a season leaves fewer than two spared plants, or is the second with
+  fewer than 24 meals.
+- A fair year harms no plant, and a bad one kills none that has a shield against it.
 - No later move in a game changes a plant that was eaten or spared, or that died.
 - A plant is eaten only after an `e`, and spared only after an `s`, or else after a `y` to the
-  question about that choice. This trusts the terminal library to say which key was pressed. That a
-  key does work, and that a question is still about the same plant when you answer, are only tested.
+  question about that choice. A choice reaches only the plant that's up. No other choice is made
+  while a question is open, and a yes closes it. This trusts the terminal library to say which key
+  was pressed. That a key does work, and that only `n` and `r` start a game afresh, are only tested.
 - Each row, and the packet that goes back, is exactly the seed that the row before it set, with none
   dropped or doubled. The packet goes back only after eight seasons, with every plant decided.
 - The letter's verdict compares that packet with the borrowed one. It's a refusal just when the
@@ -39,16 +44,18 @@ It needs a terminal of at least 80 by 24. A game isn't saved.
   and that the page of rules gives the same terms, are only tested.
 - A row's variety, trait totals, shielded seeds, copies of each variant and lost variants are
   counted correctly. Putting them on a screen is only tested.
-- The garden looks up a variant's name or effect only if the plant that's up has it, and it's
-  visible or the weather or the lens has revealed it. The winter report looks up no hidden variant's
-  name. Other ways to give a gene away, such as a count, a color or the picture, are only tested,
-  and so is that the lens is used on the plant that's up and forgets it the next season.
+- The garden calls `Variant.title` or `effect`, for a variant's name or what it gives, only if the
+  plant that's up has it, and it's visible or the weather or the lens has revealed it. The winter
+  report calls `Variant.title` for no hidden variant. Other ways to give a gene away, such as reading
+  the table of genes, a count, a color or the picture, are only tested.
+- The lens is used only after an `l`, on the plant that's up, and forgets it when the season ends.
 
 ## What's only tested
 
-- That inheritance is fair, what the borrowed packet holds, and what the weather does to a plant.
-- When a game is lost to hunger. That has a claim, but it shares its counting with the code. The
-  question before a losing choice is tested by trying every way to finish some thin rows.
+- That inheritance is fair, what the borrowed packet holds, which plants ail in a bad year, and how
+  many of those with no shield die.
+- The question before a choice that would end the game early. It's tested by trying every way to
+  finish some thin rows.
 - The garden, the winter report, the letter and both pages of the family chart. They're compared
   with a plain model (src/model.tests) in generated games.
 - That hidden genes don't show in any other way. Two games that differ only in their shields against
