@@ -2,33 +2,28 @@
 
 ## Open questions about the spec
 
-- **What is a "healthy strain"?** The spec doesn't say. Here it's a packet that still has 20 of the
-  36 gene variants, and in which at least 4 of the 16 seeds have a shield against each threat. It
-  doesn't have to be better than the one you borrowed, though that earns a higher honor.
-- **What if the household isn't fed?** The spec doesn't say. Here it puts up with one hungry winter,
-  and eats the seed in the second, which ends the game.
-- **Should the game say when it can no longer be won?** Here it doesn't. A season that's lost before
-  its first choice is played out with no notice, and so is a game whose strain is already too narrow
-  to be accepted. It could say so and offer to skip to the letter, but for a lost shield that would
-  give a hidden gene away.
-- **Should every way to quit ask first?** A game isn't saved. Here `q` asks, but not in a terminal
-  that's too small, and Ctrl-C never does. Both could.
+There are none.
 
 ## What must always hold
 
 1. Every seed gets one copy of each gene from each of two different plants that I spared last season.
 2. A gene variant that has died out never comes back.
 3. A plant that I eat feeds the household once, and has no offspring.
-4. A choice is final, and only my own key makes it.
+4. A choice to eat or spare is final, and only my own key makes it.
 5. The library judges the packet that I really grew, after eight seasons, by the terms it gave me.
 6. The family chart tells the truth about what I improved and what I lost.
-7. A hidden gene stays hidden until something in the game reveals it.
+7. A hidden gene stays hidden until something in the game reveals it, on the crossing page too.
+8. Each hand cross gives two seeds of just the mother and father that I picked, and every spared
+   plant is a parent of at least one seed.
+9. Trying things costs nothing and gains nothing: the same packet, choices and final list of crosses
+   give the same seeds, whatever I looked at or took back.
 
 ## Other rules that a player would notice
 
 - The borrowed packet has exactly eight copies of every variant, dealt at random among its seeds.
 - Genes are passed on independently of one another, and never mutate.
-- The spared plants take turns as the mother, and the father is any other of them, at random. With
+- The bees set every seed that a hand cross doesn't. The spared plants take turns as the mother,
+  beginning with those in no hand cross, and the father is any other spared plant, at random. With
   fewer than two, the strain ends. Sparing a plant doesn't promise that both of its copies go on.
 - There are nine genes of four variants each. A trait is the sum of two visible genes, at 0 to 3
   points a copy, and one hidden gene, whose softest variant adds a point and whose two hardiest give
@@ -41,8 +36,11 @@
   one of those again and two fair years. The player is told one year ahead.
 - The pantry starts full, with 12 meals. A shortfall isn't carried over. The winter after the eighth
   season counts like any other, and two hungry winters needn't be in a row.
-- The library judges the 16 seeds from the eighth season's crosses. A healthy strain is prized if
-  its average plant has gained 8 points over the three traits, and an heirloom at 14.
+- The household puts up with one hungry winter. In the second it eats the seed, which ends the game.
+- The library judges the 16 seeds from the eighth season's crosses. They're a healthy strain if they
+  have 20 of the 36 variants, and at least 4 of them have a shield against each threat. A healthy
+  strain is prized if its average plant has gained 8 points over the three traits, and an heirloom
+  at 14.
 - The count of variants includes the hidden ones, and a season's count includes plants that died.
   A hidden variant that's lost isn't named until the game is over.
 - A dry year or a blight reveals only the gene that shields from it, and only in that season's
@@ -51,6 +49,27 @@
   On a last chance, that includes a choice after which the row can't both feed the household and
   leave two parents. It doesn't ask in a season that's already lost, or before a choice that only
   makes the library's refusal certain.
-- In a terminal that's too small, only `q` and Ctrl-C work.
+- The game doesn't announce that it can't be won.
+- Ctrl-C quits without asking. In a terminal that's too small, so does `q`, and no other key works.
 - Each average and each change is rounded to a tenth by itself, so the figures on a page needn't add
   up. The verdict goes by the exact gain, and always agrees with the letter's "In all".
+
+### Crossing by hand
+
+- The crossing page opens in any of the eight seasons, once every plant is decided, unless gathering
+  the seed would lose the game. It always opens on the first spared plant, with no mother picked.
+- It shows one spared plant at a time: its name, parents, health, traits and known genes. It marks
+  each variant that no other spared plant carries, but only for genes on show in the whole row.
+- It shares the season's three looks through the lens with the garden, and what they showed.
+- While a mother is picked, any other plant shows the traits to expect of their seed, which are the
+  average of the two. It says "siblings" if they share both parents, either way round, and "half
+  siblings" if they share one. Plants from the library's packet are neither.
+- Each hand cross sets two of the 16 seeds. There may be four a season, and a plant or a pair may be
+  repeated. A cross is refused if it would be the fifth, or would leave the bees fewer seeds than
+  there are spared plants in no hand cross. The page says why, and the mother stays picked.
+- Crosses can be taken back, the latest first, until the seed is gathered. That leaves a picked
+  mother picked. Leaving the page keeps the crosses, and lets her go. Crosses never carry over to
+  another season or game.
+- The winter report names each hand cross, and says that the bees crossed only the plants that are
+  parents of the bees' seeds. A seed from a hand cross is called "hand-crossed" on its card, on the
+  crossing page and in its details on the family chart.
