@@ -1,4 +1,4 @@
-import ./gardeners { pantry_first, play }
+import ./gardeners { pantry_first, play, random_game }
 import ./genes { all_variants }
 import ./model
 import ./players { Player }
@@ -165,4 +165,25 @@ test "a failure is called certain as soon as no choices can avoid it" {
     if game.current().count(:waiting) <= 9 { _ = can_survive(game) }
     if game.current().count(:spared) < 2 { :spare } else { :eat }
   })
+}
+
+// One number that depends on every plant's genes, parents and fate.
+fn fingerprint(game: Game) -> Int {
+  var sum = 0
+  for plant in game.seasons.flat_map(season => season.plants) {
+    genome = plant.seed.genome
+    parents = plant.seed.parents.map(couple => 16 * couple.mother + couple.father) else 0
+    ranks = List.filled_by(9, gene => 4 * genome.from_mother[gene] + genome.from_father[gene])
+    for number in ranks + [parents, Int(plant.fate)] { sum = (sum * 257 + number) % 1_000_000_007 }
+  }
+
+  sum
+}
+
+// These figures are from before there was crossing by hand. Players pass packet numbers around.
+test "with no hand cross, a packet grows as it always has" {
+  expect List.filled_by(100, number => fingerprint(random_game(number))).sum() == 48_984_514_036
+  expect fingerprint(play(91, pantry_first)) == 62_304_208
+  expect fingerprint(play(91, (_, _) => :spare)) == 825_950_422
+  expect fingerprint(play(91, (_, at) => if at < 2 { :spare } else { :eat })) == 317_390_830
 }
