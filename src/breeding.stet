@@ -8,6 +8,10 @@ pub const packet_size = 16
 // It takes two plants to set seed, since a beet can't pollinate itself.
 pub const min_parents = 2
 
+// The gardener may make this many crosses by hand in a season, and each sets this many seeds.
+pub const max_crosses = 4
+pub const seeds_per_cross = 2
+
 // Every variant is equally common in the packet, so none starts out rare.
 pub fn borrow_packet(edit rng: Rng) -> List<Seed> {
   claim result.size == packet_size
@@ -69,29 +73,78 @@ fn spared_positions(row: [Plant]) -> List<Size> {
   spared
 }
 
-// Returns the next packet, or none if too few plants were spared. The spared plants take turns as
-// the mother, so that chance never leaves one of them without offspring.
-pub fn save_seed(row: [Plant], edit rng: Rng) -> List<Seed>? {
+fn is_crossed(at: Size, crosses: [Parents]) -> Bool {
+  crosses.any(cross => cross.mother == at or cross.father == at)
+}
+
+pub fn seeds_left_to_bees(crosses: [Parents]) -> Int {
+  packet_size - seeds_per_cross * crosses.size
+}
+
+pub type Refusal =
+  | too_many_crosses
+  // The bees would have this many seeds for this many spared plants that are in no hand cross.
+  | too_few_seeds(seeds: Int, plants: Size)
+
+// Why a season can't have all of these hand crosses, or none if it can.
+pub fn refusal(row: [Plant], crosses: [Parents]) -> Refusal? {
+  if crosses.size > max_crosses { return :too_many_crosses }
+  seeds = seeds_left_to_bees(crosses)
+  plants = spared_positions(row).count(at => not is_crossed(at, crosses))
+  if seeds < plants { :too_few_seeds(seeds, plants) } else { none }
+}
+
+fn set_seed(row: [Plant], parents: Parents, is_hand_crossed: Bool, edit rng: Rng) -> Seed {
+  from_mother = draw_strand(row[parents.mother].seed.genome, edit rng)
+  from_father = draw_strand(row[parents.father].seed.genome, edit rng)
+  Seed { genome: Genome { from_mother, from_father }, parents, is_hand_crossed }
+}
+
+fn cross_by_hand(row: [Plant], crosses: [Parents], edit rng: Rng) -> List<Seed> {
+  var seeds = List<Seed>()
+  for cross in crosses {
+    for _ in 0..seeds_per_cross {
+      seeds.push(set_seed(row, cross, is_hand_crossed: true, edit rng))
+    }
+  }
+
+  seeds
+}
+
+// The same plants in the same order, but going round from any one of them. With no plants, it draws
+// no number, which would change what every packet grows into.
+fn from_any_start(plants: [Size], edit rng: Rng) -> List<Size> {
+  if plants.is_empty() { return [] }
+  start = rng.below(plants.size)
+  plants[start..] + plants[..start]
+}
+
+// The spared plants take turns as the mother. Those in no hand cross go first, so that chance never
+// leaves one of them without offspring.
+fn cross_by_bees(row: [Plant], crosses: [Parents], edit rng: Rng) -> List<Seed> {
+  spared = spared_positions(row)
+  uncrossed = from_any_start(spared.filter(at => not is_crossed(at, crosses)), edit rng)
+  mothers = uncrossed + from_any_start(spared.filter(at => is_crossed(at, crosses)), edit rng)
+
+  var seeds = List<Seed>()
+  for turn in 0..seeds_left_to_bees(crosses) {
+    mother = mothers[turn % mothers.size]
+    other = rng.below(spared.size - 1)
+    father = spared[if spared[other] < mother { other } else { other + 1 }]
+    seeds.push(set_seed(row, Parents { mother, father }, is_hand_crossed: false, edit rng))
+  }
+
+  seeds
+}
+
+// Returns the next packet, or none if too few plants were spared.
+pub fn save_seed(row: [Plant], crosses: [Parents], edit rng: Rng) -> List<Seed>? {
   claim (result is none) == (row.count(plant => plant.fate is :spared) < min_parents)
   claim if result is some(seeds) {
     seeds.size == packet_size and every seed in seeds { is_bred_from(seed, row) }
   }
 
-  spared = spared_positions(row)
-  if spared.size < min_parents { return none }
-
-  var seeds = List<Seed>()
-  first_turn = rng.below(spared.size)
-  for count in 0..packet_size {
-    turn = (first_turn + count) % spared.size
-    other = rng.below(spared.size - 1)
-    mother = spared[turn]
-    father = spared[if other < turn { other } else { other + 1 }]
-    from_mother = draw_strand(row[mother].seed.genome, edit rng)
-    from_father = draw_strand(row[father].seed.genome, edit rng)
-    genome = Genome { from_mother, from_father }
-    seeds.push(Seed { genome, parents: Parents { mother, father } })
-  }
-
-  seeds
+  if row.count(plant => plant.fate is :spared) < min_parents { return none }
+  by_hand = cross_by_hand(row, crosses, edit rng)
+  by_hand + cross_by_bees(row, crosses, edit rng)
 }

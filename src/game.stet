@@ -168,14 +168,14 @@ pub fn Game.end_season(edit self) {
 
   // The next row, or the packet that goes back, is exactly the seed that this row's crosses made.
   claim save_seed.calls.size == 1
-  claim @stage() is :failed(_) or any save_seed(row, _) returned saved {
+  claim @stage() is :failed(_) or any save_seed(row, _, _) returned saved {
     row == (old self).current().plants
       and saved is some(packet)
       and is_permutation(@current().plants.map(plant => plant.seed), packet)
   }
 
   ended = @seasons[@seasons.size - 1]
-  seeds = save_seed(ended.plants, edit @rng) else {
+  seeds = save_seed(ended.plants, [], edit @rng) else {
     @failure = :too_few_parents
     return
   }

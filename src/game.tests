@@ -91,7 +91,7 @@ test "every row, and the packet that goes back, is just the seed that was saved"
   while game.stage() is :choosing(_) | :harvested {
     while game.stage() is :choosing(at) { game.decide(pantry_first(game, at)) }
     var rng = copy game.rng
-    saved = save_seed(game.current().plants, edit rng) else return
+    saved = save_seed(game.current().plants, [], edit rng) else return
     game.end_season()
     if game.stage() is :failed(_) { return }
     for seed in saved {

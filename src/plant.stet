@@ -3,11 +3,11 @@ import random { Rng }
 import ./genes { Genome, Threat }
 import ./terms
 
-// Positions in the previous season's row.
+// Positions in the row that the parents grew in.
 pub data Parents { mother: Size, father: Size }
 
 // A seed from the library has no known parents.
-pub data Seed { genome: Genome, parents: Parents? = none }
+pub data Seed { genome: Genome, parents: Parents? = none, is_hand_crossed: Bool = false }
 
 pub type Fate = waiting | eaten | spared | died
 
