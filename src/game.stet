@@ -1,8 +1,8 @@
 // A whole loan, from the borrowed packet to the one that's returned.
 import random { Rng }
-import ./breeding { borrow_packet, is_bred_from, min_parents, packet_size, save_seed }
+import ./breeding { Refusal, borrow_packet, is_bred_from, min_parents, packet_size, save_seed }
 import ./genes { Threat, Variant }
-import ./plant { is_fairly_treated }
+import ./plant { Parents, is_fairly_treated }
 import ./season { Choice, Season, meals_needed, pantry_size }
 import ./terms
 
@@ -143,6 +143,23 @@ pub fn Game.decide(edit self, choice: Choice) {
   @seasons[@seasons.size - 1].decide(choice)
 }
 
+// Plants can be crossed by hand once all are decided, unless gathering the seed would lose the
+// game.
+pub fn Game.can_cross(self) -> Bool { @stage() is :harvested and @certain_failure() is none }
+
+// Adds a hand cross, or returns why it's refused.
+pub fn Game.cross(edit self, pair: Parents) -> Refusal? {
+  require @stage() is :harvested
+
+  @seasons[@seasons.size - 1].cross(pair)
+}
+
+pub fn Game.take_back_cross(edit self) {
+  require @stage() is :harvested
+
+  @seasons[@seasons.size - 1].take_back_cross()
+}
+
 // Feeds the household, crosses the spared plants and sows their seed.
 pub fn Game.end_season(edit self) {
   require @stage() is :harvested
@@ -175,7 +192,7 @@ pub fn Game.end_season(edit self) {
   }
 
   ended = @seasons[@seasons.size - 1]
-  seeds = save_seed(ended.plants, [], edit @rng) else {
+  seeds = save_seed(ended.plants, ended.crosses, edit @rng) else {
     @failure = :too_few_parents
     return
   }

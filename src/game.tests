@@ -1,4 +1,4 @@
-import ./gardeners { pantry_first, play, random_game }
+import ./gardeners { cross_at_random, pantry_first, play, random_game, watch_crossing_game }
 import ./genes { all_variants }
 import ./model
 import ./players { Player }
@@ -87,11 +87,12 @@ test "the first row is the whole borrowed packet, and the pantry starts full" (
 }
 
 test "every row, and the packet that goes back, is just the seed that was saved" (number: u16) {
-  var game = Game.new(number)
+  var game = Game.new(number), luck = random.new(number)
   while game.stage() is :choosing(_) | :harvested {
     while game.stage() is :choosing(at) { game.decide(pantry_first(game, at)) }
+    cross_at_random(edit game, edit luck)
     var rng = copy game.rng
-    saved = save_seed(game.current().plants, [], edit rng) else return
+    saved = save_seed(game.current().plants, game.current().crosses, edit rng) else return
     game.end_season()
     if game.stage() is :failed(_) { return }
     for seed in saved {
@@ -186,4 +187,44 @@ test "with no hand cross, a packet grows as it always has" {
   expect fingerprint(play(91, pantry_first)) == 62_304_208
   expect fingerprint(play(91, (_, _) => :spare)) == 825_950_422
   expect fingerprint(play(91, (_, at) => if at < 2 { :spare } else { :eat })) == 317_390_830
+}
+
+test "each row has two seeds of every hand cross, and a child of every spared plant" (number: u16) {
+  seasons = watch_crossing_game(number, game => {
+    if game.stage() is :choosing(_) | :returned { expect game.current().crosses.is_empty() }
+  }).seasons
+
+  for generation in 1..seasons.size {
+    (ended, seeds) = (seasons[generation - 1], seasons[generation].plants.map(plant => plant.seed))
+    by_hand = seeds.filter(seed => seed.is_hand_crossed).filter_map(seed => seed.parents)
+    expect by_hand.size == 2 * ended.crosses.size
+    for cross in ended.crosses {
+      expect by_hand.count(pair => pair == cross) == 2 * ended.crosses.count(pair => pair == cross)
+    }
+
+    couples = seeds.filter_map(seed => seed.parents)
+    for at, plant in ended.plants {
+      expect couples.any(pair => pair.mother == at or pair.father == at) == (plant.fate is :spared)
+    }
+  }
+}
+
+test "crosses that were refused or taken back leave no trace" (number: u16, luck: u16) {
+  var direct = Game.new(number), rng = random.new(luck)
+  spared = each(2, 15, 16)
+  while direct.stage() is :choosing(at) {
+    direct.decide(if at < spared { :spare } else { :eat })
+  }
+
+  var hesitant = copy direct
+  for _ in 0..4 {
+    cross_at_random(edit hesitant, edit rng)
+    for _ in 0..rng.below(4) { hesitant.take_back_cross() }
+  }
+
+  for pair in hesitant.current().crosses { expect direct.cross(pair) is none }
+  direct.end_season()
+  hesitant.end_season()
+  expect direct.seasons == hesitant.seasons
+    and direct.rng.below(1 << 40) == hesitant.rng.below(1 << 40)
 }

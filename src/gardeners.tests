@@ -1,7 +1,8 @@
 // Gardeners who play whole games, for the other tests.
-import random
+import random { Rng }
 import ./game { Game }
 import ./genes { Gene, Trait, all_variants }
+import ./plant { Parents }
 import ./season { Choice, meals_needed }
 import ./sight { scarcity }
 import ./verdict { total_score }
@@ -94,4 +95,29 @@ pub fn watch_random_game(packet_number: Int, watch: fn(Game)) -> Game {
 
 pub fn random_game(packet_number: Int) -> Game {
   watch_random_game(packet_number, _ => {})
+}
+
+// Tries up to five hand crosses among the spared plants, at random. Some may be refused.
+pub fn cross_at_random(edit game: Game, edit rng: Rng) {
+  if not game.can_cross() { return }
+  var spared = List.filled_by(16, at => Size(at)).filter(at => game.current().is_spared(at))
+  for _ in 0..rng.below(6) {
+    rng.shuffle(edit spared)
+    _ = game.cross(Parents { mother: spared[0], father: spared[1] })
+  }
+}
+
+// A finished game, by a gardener who fills the pantry first, and then crosses by hand at random.
+// `watch` sees the game at the end of each season, and again once its seed has been gathered.
+pub fn watch_crossing_game(packet_number: Int, watch: fn(Game)) -> Game {
+  var game = Game.new(packet_number), rng = random.new(packet_number)
+  while game.stage() is :choosing(_) | :harvested {
+    while game.stage() is :choosing(at) { game.decide(pantry_first(game, at)) }
+    cross_at_random(edit game, edit rng)
+    watch(game)
+    game.end_season()
+    watch(game)
+  }
+
+  game
 }

@@ -1,7 +1,8 @@
 // One season: a row of plants to decide on in turn, and the household that eats from it.
 import random { Rng }
+import ./breeding { Refusal, refusal }
 import ./genes { Threat, Variant }
-import ./plant { Fate, Plant, Seed, is_fairly_treated, sprout }
+import ./plant { Fate, Parents, Plant, Seed, is_fairly_treated, sprout }
 import ./terms
 
 // What the household eats between one season and the next.
@@ -20,6 +21,8 @@ pub type Season {
   // The meals that were left from the season before.
   pub readonly pantry: Pantry,
   pub readonly plants: List<Plant>,
+  // The crosses that the gardener has made by hand among these plants, in order.
+  pub readonly crosses: List<Parents> = [],
 }
 
 // The earliest plants come up first, so a gardener who fills the pantry first breeds for lateness.
@@ -77,6 +80,24 @@ pub fn Season.decide(edit self, choice: Choice) {
     :spare => :spared
   }
 }
+
+// Whether the position holds a plant that was spared.
+pub fn Season.is_spared(self, at: Size) -> Bool {
+  at < @plants.size and @plants[at].fate is :spared
+}
+
+// Adds a hand cross, or returns why it's refused. No seed is drawn until the season ends.
+pub fn Season.cross(edit self, pair: Parents) -> Refusal? {
+  require @is_spared(pair.mother) and @is_spared(pair.father) and pair.mother != pair.father
+
+  wanted = @crosses + [pair]
+  if refusal(@plants, wanted) is some(reason) { return reason }
+  @crosses = wanted
+  none
+}
+
+// Takes back the latest hand cross, if there is one.
+pub fn Season.take_back_cross(edit self) { _ = @crosses.pop() }
 
 // The meals that the household has so far for this winter.
 pub fn Season.food(self) -> Int {
