@@ -1,18 +1,16 @@
 // The main screen: the plant that's up, the row that it stands in and the household's food.
 import extra/tui { Frame, Style }
 import ./breeding { min_parents }
+import ./card { card_column }
 import ./game { Game, season_count }
-import ./genes { Gene, Threat, Trait, Variant, all_variants, max_score }
+import ./genes { Gene, Threat, Variant, all_variants }
 import ./paint { bad, bar, blossom, caution, good, muted, plain, run, soil, strong }
-import ./plant { Fate, Plant }
-import ./portrait
+import ./plant { Fate }
 import ./season { Season, meals_needed, pantry_size }
-import ./sight { Lens, Scarcity, is_known, is_revealed, known_shields, scarcity }
-import ./verdict { total_score, variety }
-import ./words { average, effect, listed, parentage, plant_name, weather_name }
+import ./sight { Lens, Scarcity, is_revealed, known_shields, scarcity }
+import ./verdict { variety }
+import ./words { effect, listed, plant_name, weather_name }
 
-const card_column = 26
-const gene_column = 45
 const plot_width = 5
 
 // The plant that's up has this variant, and the weather or the lens has revealed it.
@@ -30,8 +28,10 @@ pub fn draw(edit page: Frame, game: Game, lens: Lens) {
   draw_header(edit page, game)
   draw_row(edit page, game.current())
   if game.stage() is :choosing(at) {
-    draw_card(edit page, game, at)
-    draw_genes(edit page, game.current(), at, lens)
+    season = game.current()
+    card.draw(edit page, game, at)
+    card.draw_genes(edit page, season, at, lens, variant => mark(scarcity(variant, season)))
+    draw_warning(edit page, season, at)
   } else {
     draw_flowering(edit page, game.current(), game.seasons.size - 1)
   }
@@ -62,59 +62,18 @@ fn draw_header(edit page: Frame, game: Game) {
   paint.rule(edit page, 2)
 }
 
-fn draw_card(edit page: Frame, game: Game, at: Size) {
-  generation = game.seasons.size - 1
-  season = game.current()
-  plant = season.plants[at]
-  portrait.draw(edit page, 1, 3, plant, season.threat)
-  name = plant_name(generation, at)
-  page.put_row(card_column, 3, [run(name, strong), run(", {parentage(generation, plant)}")])
-  page.put_row(card_column, 4, [
-    run(condition(plant), if plant.is_weak() { caution } else { good }),
-    run(" It would make {plant.meals().with_noun("meal", "meals")}."),
-  ])
-
-  for wanted in Trait.all {
-    row = 6 + 3 * Int(wanted)
-    style = paint.trait_style(wanted)
-    score = plant.seed.genome.score(wanted)
-    page.put(card_column, row, "{wanted.title} {score}", Style { ..style, bold: true })
-    page.put_row(card_column, row + 1, bar(score, max_score, style))
-    page.put(card_column, row + 2, "average {average(total_score(season, wanted))}", muted)
-  }
-}
-
-fn condition(plant: Plant) -> Str {
-  match (plant.is_ailing, plant.seed.genome.is_inbred()) {
-    (false, false) => "Thriving."
-    (true, false) => "Ailing."
-    (false, true) => "Inbred and weak."
-    (true, true) => "Inbred and ailing."
-  }
-}
-
 table mark(scarce: Scarcity?) -> (Str, Style) {
   none                  => (" ", plain)
   some(:not_yet_spared) => ("•", caution)
   some(:last_carrier)   => ("!", Style { ..bad, bold: true })
 }
 
-fn draw_genes(edit page: Frame, season: Season, at: Size, lens: Lens) {
+// Says what the marks beside the genes mean for the plant that's up.
+fn draw_warning(edit page: Frame, season: Season, at: Size) {
   var last_of = List<Text>(), has_any_unspared = false
   for gene in Gene.all {
-    row = 6 + Int(gene)
-    page.put(gene_column, row, gene.title, paint.trait_style(gene.affects))
-    if gene.shields_from is some(threat) and not is_known(gene, season, at, lens) {
-      page.put(gene_column + 9, row, "? may shield from {threat.name}", muted)
-      continue
-    }
-
-    for side, variant in season.plants[at].seed.genome.pair(gene) {
-      column = gene_column + 8 + 13 * side
+    for variant in season.plants[at].seed.genome.pair(gene) {
       scarce = scarcity(variant, season)
-      (sign, style) = mark(scarce)
-      page.put(column, row, "{sign}{variant.title()}", style)
-      page.put(column + 9, row, effect(variant), muted)
       if scarce == :last_carrier { last_of.push_unique(variant.title()) }
       if scarce == :not_yet_spared { has_any_unspared = true }
     }

@@ -1,6 +1,9 @@
+import ./card { gene_column }
 import ./gardeners { watch_random_game }
+import ./genes { Trait }
 import ./model
 import ./pages { drawn, read_rows }
+import ./plant { Plant }
 
 test "a full row of flowers has room for every name" {
   var game = Game.new(1), page = Frame.new((paint.page_columns, paint.page_rows))
