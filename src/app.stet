@@ -2,10 +2,11 @@
 import ./breeding { packet_size }
 import ./game { Failure, Game, PacketNumber }
 import ./history { Place }
+import ./pairing { Pairing }
 import ./season { Choice }
 import ./sight { Lens }
 
-pub type Screen = garden | winter | verdict | family | variants
+pub type Screen = garden | crossing(Pairing) | winter | verdict | family | variants
 
 // Something that the player has to confirm, since it would end the game.
 pub type Question = really_choose(Choice, Failure) | really_quit

@@ -58,7 +58,7 @@ fn draw_strand(parent: Genome, edit rng: Rng) -> Strand {
   strand
 }
 
-fn spared_positions(row: [Plant]) -> List<Size> {
+pub fn spared_positions(row: [Plant]) -> List<Size> {
   claim result.size == row.count(plant => plant.fate is :spared)
   claim every at in result { at < row.size and row[at].fate is :spared }
   claim every i in 0..result.size {

@@ -20,9 +20,10 @@ pub fn draw(edit page: Frame, game: Game, at: Size) {
   portrait.draw(edit page, 1, 3, plant, season.threat)
   name = plant_name(generation, at)
   page.put_row(card_column, 3, [run(name, strong), run(", {parentage(generation, plant)}")])
+  meals = plant.meals().with_noun("meal", "meals")
   page.put_row(card_column, 4, [
     run(condition(plant), if plant.is_weak() { caution } else { good }),
-    run(" It would make {plant.meals().with_noun("meal", "meals")}."),
+    run(if plant.fate is :waiting { " It would make {meals}." } else { "" }),
   ])
 
   for wanted in Trait.all {

@@ -4,6 +4,10 @@ import extra/tui { Frame }
 import ./app { App }
 import ./view { show }
 
+pub const left = "\x1b[D"
+pub const right = "\x1b[C"
+pub const escape = "\x1b"
+
 pub data Player { app: App, session: ui.Session }
 
 pub fn Player.new(packet_number: Int, size: (Int, Int) = (80, 24)) -> Player {
@@ -18,3 +22,10 @@ pub fn Player.frame_after(edit self, keys: Str) -> Frame {
 }
 
 pub fn Player.press(edit self, keys: Str) -> Text { @frame_after(keys).text() }
+
+// Packet 91 at its first flowering, with just Ada, Abe, Alma and Amos spared.
+pub fn with_the_four() -> Player {
+  var player = Player(91)
+  _ = player.press("sseess" + "e".repeat(10))
+  player
+}

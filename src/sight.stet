@@ -78,6 +78,12 @@ pub fn scarcity(variant: Variant, season: Season) -> Scarcity? {
   if carriers(variant, season, :waiting) > 1 { :not_yet_spared } else { :last_carrier }
 }
 
+// For a variant of a spared plant: whether no other spared plant has it. It's false if the answer
+// would give away other plants' hidden genes.
+pub fn has_one_spared_carrier(variant: Variant, season: Season) -> Bool {
+  is_on_show(variant.gene, season) and carriers(variant, season, :spared) == 1
+}
+
 fn carriers(variant: Variant, season: Season, fate: Fate) -> Size {
   season.plants.count(plant => plant.fate == fate and plant.seed.genome.carries(variant))
 }

@@ -2,10 +2,12 @@
 import extra/term_ui as ui
 import extra/tui { Frame }
 import ./app { App, Question, any_packet }
+import ./crossing_screen
 import ./family_screen
 import ./game { Game }
 import ./garden_screen
 import ./paint { page_columns, page_rows }
+import ./pairing { Pairing }
 import ./rules_screen
 import ./sight { Lens }
 import ./variants_screen
@@ -33,7 +35,7 @@ pub fn show(edit app: App) {
     last ui.is_pressed(key, mods, _) returned true and mods is :plain and key == :char('l')
   }
 
-  claim never uses Lens.examine except [garden_keys]
+  claim never uses Lens.examine except [garden_keys, crossing_keys]
 
   ui.with_size((columns, rows) => {
     // The game's keys are off here, so that nobody eats a plant that they can't see.
@@ -62,6 +64,7 @@ fn draw(edit page: Frame, app: App) {
   if app.is_reading_rules { return rules_screen.draw(edit page, app.game.packet_number) }
   match app.screen {
     :garden => garden_screen.draw(edit page, app.game, app.lens)
+    :crossing(pairing) => crossing_screen.draw(edit page, app.game, pairing, app.lens)
     :winter => winter_screen.draw(edit page, app.game)
     :verdict => verdict_screen.draw(edit page, app.game)
     :family => family_screen.draw(edit page, app.game, app.chosen)
@@ -82,6 +85,7 @@ fn handle_keys(edit app: App) {
 
   match app.screen {
     :garden => garden_keys(edit app)
+    :crossing(_) => crossing_keys(edit app)
     :winter => {
       help = if app.game.stage() is :returned { "return the packet" } else { "go on to spring" }
       if ui.is_pressed(:enter, help: help) { app.end_winter() }
@@ -113,7 +117,7 @@ fn garden_keys(edit app: App) {
   // One press never decides on two plants.
   claim App.choose.calls.size <= ui.is_pressed.calls.count(call => call.result == true)
 
-  // The lens is only ever used on the plant that's up.
+  // In the garden, the lens is only ever used on the plant that's up.
   claim before Lens.examine(_, at) { (old app).game.stage() == :choosing(at) }
 
   match app.game.stage() {
@@ -122,14 +126,32 @@ fn garden_keys(edit app: App) {
         app.choose(:eat)
       } else if ui.is_pressed(:char('s'), help: "spare it to flower") {
         app.choose(:spare)
-      } else if app.lens.can_examine(at)
-          and ui.is_pressed(:char('l'), help: "lens ({app.lens.looks_left()} left)") {
+      } else if is_lens_wanted(app.lens, at) {
         app.lens.examine(at)
       }
     }
-    :harvested => if ui.is_pressed(:enter, help: "gather the seed") { app.end_season() }
+    :harvested => {
+      if ui.is_pressed(:enter, help: "gather the seed") {
+        app.end_season()
+      } else if app.game.can_cross() and ui.is_pressed(:char('h'), help: "cross by hand") {
+        app.screen = :crossing(Pairing(app.game.current()))
+      }
+    }
     :returned | :failed(_) => {}
   }
+}
+
+fn crossing_keys(edit app: App) {
+  :crossing(pairing) = edit app.screen else panic("the crossing page isn't open")
+  if ui.is_pressed(:left) { pairing.move(app.game.current(), :left) }
+  if ui.is_pressed(:right) { pairing.move(app.game.current(), :right) }
+  if is_lens_wanted(app.lens, pairing.shown) { app.lens.examine(pairing.shown) }
+  if ui.is_pressed(:enter, help: "done") or ui.is_pressed(:escape) { app.screen = :garden }
+}
+
+// The key is only offered while the lens can show something new of this plant.
+fn is_lens_wanted(lens: Lens, at: Size) -> Bool {
+  lens.can_examine(at) and ui.is_pressed(:char('l'), help: "lens ({lens.looks_left()} left)")
 }
 
 fn ending_keys(edit app: App) {

@@ -436,7 +436,11 @@ test "no other key, paste or wait moves the game on, or opens the pages that end
     }
 
     expect (player.app.game.seasons != start.app.game.seasons) == is_move
-    expect player.app.screen is :garden | :winter
+    if situation is :row_is_decided and event is :key(:char('h'), :plain) {
+      expect player.app.screen is :crossing(_)
+    } else {
+      expect player.app.screen is :garden | :winter
+    }
   }
 }
 
