@@ -1,13 +1,14 @@
 // The page on which the gardener looks over the spared plants, and crosses them by hand.
 import extra/tui { Frame, Style }
-import ./breeding { spared_positions }
+import ./breeding { Refusal, max_crosses, seeds_left_to_bees, spared_positions }
 import ./card { card_column }
 import ./game { Game, season_count }
 import ./genes { Gene }
-import ./paint { caution, muted, plain }
+import ./paint { bad, blossom, caution, muted, plain, run, strong }
 import ./pairing { Pairing }
 import ./season { Season }
 import ./sight { Lens, has_one_spared_carrier }
+import ./words { cross_name, plant_name }
 
 pub fn draw(edit page: Frame, game: Game, pairing: Pairing, lens: Lens) {
   season = game.current()
@@ -22,6 +23,8 @@ pub fn draw(edit page: Frame, game: Game, pairing: Pairing, lens: Lens) {
   card.draw(edit page, game, pairing.shown)
   draw_genes(edit page, season, pairing.shown, lens)
   paint.rule(edit page, 17)
+  draw_crosses(edit page, game)
+  draw_pairing(edit page, game, pairing)
 }
 
 table mark(is_only_carrier: Bool) -> (Str, Style) {
@@ -39,5 +42,33 @@ fn draw_genes(edit page: Frame, season: Season, at: Size, lens: Lens) {
     gene => genome.pair(gene).any(variant => has_one_spared_carrier(variant, season))
   ) {
     page.put(card_column, 16, "! No other spared plant has this.", caution)
+  }
+}
+
+fn draw_crosses(edit page: Frame, game: Game) {
+  crosses = game.current().crosses
+  page.put(1, 18, "Crosses: {crosses.size} of {max_crosses}", strong)
+  for at, cross in crosses {
+    page.put(1, 19 + at, cross_name(game.seasons.size - 1, cross), plain)
+  }
+
+  page.put(card_column, 18, "{seeds_left_to_bees(crosses)} seeds are left to the bees.", plain)
+}
+
+fn draw_pairing(edit page: Frame, game: Game, pairing: Pairing) {
+  mother = pairing.mother else return page.put(card_column, 19, "No mother is picked.", muted)
+  page.put(card_column, 19, "The mother is {plant_name(game.seasons.size - 1, mother)}.", blossom)
+  if pairing.refusal is some(reason) {
+    width = paint.page_columns - 1 - card_column
+    paint.paragraph(edit page, card_column, 21, width, [run(explanation(reason), bad)])
+  }
+}
+
+fn explanation(reason: Refusal) -> Text {
+  match reason {
+    :too_many_crosses => "Refused: you may make only {max_crosses} crosses a season."
+    :too_few_seeds(seeds, plants) => {
+      "Refused: that would leave the bees {seeds} seeds for {plants} plants that are in no hand cross."
+    }
   }
 }

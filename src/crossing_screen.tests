@@ -1,6 +1,14 @@
 import ./card { gene_column }
-import ./pages { read_rows }
+import ./pages { read_rows, squeezed }
 import ./players { Player, escape, left, right, with_the_four }
+
+// Positions in the first row of packet 91.
+const ada = 0
+const abe = 1
+const agnes = 2
+const alf = 3
+const alma = 4
+const amos = 5
 
 fn marked(page: Frame) -> Text {
   words = read_rows(page, gene_column)[6..15].join(" ")
@@ -10,6 +18,15 @@ fn marked(page: Frame) -> Text {
 fn hidden_genes(page: Frame) -> List<Text> {
   rows = read_rows(page, gene_column)
   [rows[8], rows[11], rows[14]]
+}
+
+fn Player.crosses_listed(edit self) -> List<Text> {
+  read_rows(@frame_after(""), 0, card_column)[19..23].filter(line => not line.is_empty())
+}
+
+fn Player.bees_mothers(self) -> List<Size> {
+  seeds = @app.game.current().plants.map(plant => plant.seed)
+  seeds.filter(seed => not seed.is_hand_crossed).filter_map(seed => seed.parents?.mother).sorted()
 }
 
 const unknown: List<Text> = [
@@ -55,8 +72,8 @@ test "what the lens showed in the garden still shows, and its looks stay spent" 
   var player = Player(91)
   expect not player.press("lslsleess" + "e".repeat(10) + "h").contains("may shield")
   expect not player.press(right).contains("may shield")
-  amos = player.frame_after(right.repeat(2))
-  expect hidden_genes(amos) == unknown and player.press("l") == amos.text()
+  page = player.frame_after(right.repeat(2))
+  expect hidden_genes(page) == unknown and player.press("l") == page.text()
 }
 
 test "h does nothing while a plant is up, or if gathering the seed would lose the game" {
@@ -72,4 +89,97 @@ test "a first hungry winter doesn't keep the page shut" {
   var player = Player(91)
   expect player.press("s".repeat(16)).contains("h cross by hand")
   expect player.press("h").contains("Flower 1 of 16")
+}
+
+test "Space picks the mother, and then lets her go or makes the cross" {
+  var player = with_the_four()
+  opened = player.press("h")
+  expect opened.contains("16 seeds are left to the bees.")
+  expect player.press(" ").contains("The mother is Ada.") and player.press(" ") == opened
+
+  crossed = player.cross(ada, amos)
+  expect crossed.contains("14 seeds are left to the bees.") and crossed.contains("No mother")
+  _ = player.cross(alma, ada)
+  expect player.crosses_listed() == ["Ada with Amos", "Alma with Ada"]
+  _ = player.press("u")
+  expect player.crosses_listed() == ["Ada with Amos"]
+  expect player.press("uu") == opened
+}
+
+test "a cross that's taken back leaves the packet as it would have been" {
+  var player = with_the_four(), direct = with_the_four()
+  _ = player.press("h")
+  _ = player.cross(ada, amos)
+  winter = player.frame_after("lu\r\r")
+  expect winter.text() == direct.press("\r")
+  expect read_rows(winter, 50, 56)[10..13] == ["6.3", "6.6", "8.8"]
+  expect winter.text().contains("34 of 36") and winter.text().contains("good: Airy and Idle.")
+  expect player.press("\r").contains("Bea, child of Amos and Ada")
+  expect player.app.game.seasons == direct.app.game.seasons and player.bees_mothers().size == 16
+}
+
+test "a pair can be crossed four times, and a fifth cross is refused" {
+  var player = with_the_four()
+  _ = player.press("h")
+  for _ in 0..4 { expect not player.cross(ada, abe).contains("Refused") }
+  refused = player.cross(alma, amos)
+  expect refused.contains("only 4 crosses a season") and refused.contains("The mother is Alma.")
+  expect player.crosses_listed() == List.filled(4, "Ada with Abe")
+
+  _ = player.press("\r\r\r")
+  by_hand = player.app.game.current().plants.filter(plant => plant.seed.is_hand_crossed)
+  expect by_hand.size == 8
+  expect by_hand.all(
+    plant => plant.seed.parents is some(pair) and (pair.mother, pair.father) == (ada, abe)
+  )
+  expect player.bees_mothers() == [ada, ada, abe, abe, alma, alma, amos, amos]
+  expect player.press("s".repeat(16) + "h").contains("Crosses: 0 of 4")
+  expect player.crosses_listed().is_empty()
+}
+
+test "a cross is refused if some plant would be left without a seed" {
+  var player = Player(91)
+  _ = player.press("s".repeat(16) + "h")
+  _ = player.cross(ada, abe)
+  refused = squeezed(player.cross(ada, agnes))
+  expect refused.contains("12 seeds for 13 plants") and refused.contains("The mother is Ada.")
+  expect not player.pick(ada).contains("Refused")
+  _ = player.cross(agnes, alf)
+  expect player.crosses_listed() == ["Ada with Abe", "Agnes with Alf"]
+  _ = player.press("\r\r")
+  expect player.bees_mothers() == List.filled_by(12, at => Size(4 + at))
+}
+
+test "a cross that was refused can take the place of one that's taken back" {
+  var player = Player(91)
+  _ = player.press("s".repeat(16) + "h")
+  _ = player.cross(ada, abe)
+  expect player.cross(ada, agnes).contains("Refused") and not player.press("u").contains("Refused")
+  _ = player.press(" ")
+  expect player.crosses_listed() == ["Ada with Agnes"]
+}
+
+test "leaving the page keeps the crosses, and drops a half-made one" {
+  var player = with_the_four()
+  _ = player.press("h")
+  _ = player.cross(ada, amos)
+  expect player.pick(abe).contains("The mother is Abe.")
+  expect player.press(each(escape, "\r")).contains("the bees are busy")
+  reopened = player.press("h")
+  expect reopened.contains("No mother") and player.crosses_listed() == ["Ada with Amos"]
+  expect player.press(each("e", "s")) == reopened
+}
+
+test "the page waits behind the rules, and behind the question about quitting" {
+  var player = with_the_four()
+  half_made = player.press("h " + right)
+  expect player.press(each("?", "q")) != half_made and not player.session.has_quit()
+  _ = player.press(" ul")
+  expect player.press(escape) == half_made
+}
+
+test "a game that's retried has none of the last one's crosses" {
+  var player = with_the_four(), fresh = Player(91)
+  _ = player.press("h " + right + " \r\r\r" + "ey".repeat(16) + "\rr")
+  expect player.app.game.seasons == fresh.app.game.seasons and player.press("") == fresh.press("")
 }

@@ -29,3 +29,14 @@ pub fn with_the_four() -> Player {
   _ = player.press("sseess" + "e".repeat(10))
   player
 }
+
+// On the crossing page, presses Space on the spared plant at this position in the row.
+pub fn Player.pick(edit self, at: Size) -> Text {
+  spared_before = @app.game.current().plants[..at].count(plant => plant.fate is :spared)
+  @press(left.repeat(15) + right.repeat(spared_before) + " ")
+}
+
+pub fn Player.cross(edit self, mother: Size, father: Size) -> Text {
+  _ = @pick(mother)
+  @pick(father)
+}

@@ -145,8 +145,18 @@ fn crossing_keys(edit app: App) {
   :crossing(pairing) = edit app.screen else panic("the crossing page isn't open")
   if ui.is_pressed(:left) { pairing.move(app.game.current(), :left) }
   if ui.is_pressed(:right) { pairing.move(app.game.current(), :right) }
+  if ui.is_pressed(:char(' '), help: space_help(pairing)) { pairing.pick(edit app.game) }
+  if not app.game.current().crosses.is_empty() and ui.is_pressed(:char('u'), help: "take back") {
+    pairing.take_back(edit app.game)
+  }
+
   if is_lens_wanted(app.lens, pairing.shown) { app.lens.examine(pairing.shown) }
   if ui.is_pressed(:enter, help: "done") or ui.is_pressed(:escape) { app.screen = :garden }
+}
+
+fn space_help(pairing: Pairing) -> Str {
+  mother = pairing.mother else return "pick mother"
+  if mother == pairing.shown { "let her go" } else { "pick father" }
 }
 
 // The key is only offered while the lens can show something new of this plant.

@@ -414,6 +414,7 @@ table Situation        | lead_up: Text                | moves: Str {
   asked_about_choice   | "e".repeat(15)               | "y"
   asked_about_quitting | "esq"                        | ""
   row_is_decided       | "ss" + "e".repeat(14)        | "\r"
+  cross_is_half_made   | "ss" + "e".repeat(14) + "h \x1b[C \x1b[D \x1b[C" | " u"
   winter               | "ss" + "e".repeat(14) + "\r" | ""
 }
 
@@ -436,7 +437,13 @@ test "no other key, paste or wait moves the game on, or opens the pages that end
     }
 
     expect (player.app.game.seasons != start.app.game.seasons) == is_move
-    if situation is :row_is_decided and event is :key(:char('h'), :plain) {
+    is_on_crossing_page = match situation {
+      :row_is_decided => event is :key(:char('h'), :plain)
+      :cross_is_half_made => event is not :key(:enter | :escape, :plain)
+      else => false
+    }
+
+    if is_on_crossing_page {
       expect player.app.screen is :crossing(_)
     } else {
       expect player.app.screen is :garden | :winter

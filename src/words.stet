@@ -1,7 +1,7 @@
 // The names and phrases that more than one screen uses.
 import ./breeding { packet_size }
 import ./genes { Threat, Variant }
-import ./plant { Plant }
+import ./plant { Parents, Plant }
 
 // Each generation has its own initial, so a name says which season a plant grew in.
 const names: [Str] = [
@@ -25,6 +25,11 @@ pub fn parentage(generation: Size, plant: Plant) -> Text {
   parents = plant.seed.parents else return "from the library's packet"
   mother = plant_name(generation - 1, parents.mother)
   "child of {mother} and {plant_name(generation - 1, parents.father)}"
+}
+
+// A hand cross between two plants of this generation, with the mother first.
+pub fn cross_name(generation: Size, cross: Parents) -> Text {
+  "{plant_name(generation, cross.mother)} with {plant_name(generation, cross.father)}"
 }
 
 pub table weather_name(threat: Threat?) -> Str {
