@@ -3,12 +3,13 @@ import extra/tui { Frame, Style }
 import ./breeding { Refusal, max_crosses, seeds_left_to_bees, spared_positions }
 import ./card { card_column }
 import ./game { Game, season_count }
-import ./genes { Gene }
+import ./genes { Gene, Trait }
 import ./paint { bad, blossom, caution, muted, plain, run, strong }
 import ./pairing { Pairing }
+import ./plant { Kinship, Seed, kinship }
 import ./season { Season }
 import ./sight { Lens, has_one_spared_carrier }
-import ./words { cross_name, plant_name }
+import ./words { cross_name, listed, plant_name }
 
 pub fn draw(edit page: Frame, game: Game, pairing: Pairing, lens: Lens) {
   season = game.current()
@@ -57,11 +58,33 @@ fn draw_crosses(edit page: Frame, game: Game) {
 
 fn draw_pairing(edit page: Frame, game: Game, pairing: Pairing) {
   mother = pairing.mother else return page.put(card_column, 19, "No mother is picked.", muted)
-  page.put(card_column, 19, "The mother is {plant_name(game.seasons.size - 1, mother)}.", blossom)
+  picked = run("The mother is {plant_name(game.seasons.size - 1, mother)}.", blossom)
+  if pairing.shown == mother { return page.put_row(card_column, 19, [picked]) }
+
+  row = game.current().plants
+  (one, other) = (row[mother].seed, row[pairing.shown].seed)
+  page.put_row(card_column, 19, [picked, run(kinship_note(kinship(one, other)), caution)])
+  page.put(card_column, 20, expectation(one, other), plain)
   if pairing.refusal is some(reason) {
     width = paint.page_columns - 1 - card_column
     paint.paragraph(edit page, card_column, 21, width, [run(explanation(reason), bad)])
   }
+}
+
+table kinship_note(kin: Kinship?) -> Str {
+  none                 => ""
+  some(:siblings)      => " These two are siblings."
+  some(:half_siblings) => " These two are half siblings."
+}
+
+// This goes only by the traits on the two cards, so it gives no gene away.
+fn expectation(mother: Seed, father: Seed) -> Text {
+  traits = Trait.all.map(wanted => {
+    total = mother.genome.score(wanted) + father.genome.score(wanted)
+    "{wanted.name} {(F64(total) / 2.0).to_fixed(1)}"
+  })
+
+  "Expect {listed(traits)}."
 }
 
 fn explanation(reason: Refusal) -> Text {

@@ -183,3 +183,40 @@ test "a game that's retried has none of the last one's crosses" {
   _ = player.press("h " + right + " \r\r\r" + "ey".repeat(16) + "\rr")
   expect player.app.game.seasons == fresh.app.game.seasons and player.press("") == fresh.press("")
 }
+
+test "with a mother picked, any other plant shows what to expect of their seed" {
+  var player = with_the_four()
+  expect not player.press("h").contains("Expect") and not player.press(" ").contains("Expect")
+  expect player.press(right).contains("Expect flavor 4.0, size 7.5 and earliness 9.5.")
+  expect player.press(right.repeat(2)).contains("Expect flavor 6.0, size 8.0 and earliness 9.0.")
+}
+
+// Moves along the spared plants, from the first, until the page shows this text.
+fn Player.look_for(edit self, text: Str) -> Text {
+  var screen = @press(left.repeat(15))
+  for _ in 0..15 {
+    if not screen.contains(text) { screen = @press(right) }
+  }
+
+  expect screen.contains(text)
+  screen
+}
+
+test "it says whether the two are siblings, or half siblings" {
+  var player = with_the_four()
+  expect player.press("\r\r" + "s".repeat(16) + "h ").contains("Bea, child of Amos and Ada")
+  expect player.look_for("Basil, child of Ada and Amos").contains("are siblings")
+  expect player.look_for("Bess, child of Alma and Ada").contains("are half siblings")
+  expect not player.look_for("Bonnie, child of Abe and Alma").contains("siblings")
+  expect not player.look_for("Bea, child").contains("siblings")
+}
+
+test "no two plants from the library's packet are called siblings" {
+  var player = Player(91)
+  _ = player.press("s".repeat(16) + "h")
+  _ = player.pick(each(0..16))
+  _ = player.press(left.repeat(15))
+  for _ in 0..16 {
+    expect not player.press("").contains("siblings") and player.press(right).contains("mother is")
+  }
+}

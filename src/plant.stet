@@ -9,6 +9,15 @@ pub data Parents { mother: Size, father: Size }
 // A seed from the library has no known parents.
 pub data Seed { genome: Genome, parents: Parents? = none, is_hand_crossed: Bool = false }
 
+pub type Kinship = siblings | half_siblings
+
+// For two seeds of one packet. It's none if they share no parent that's known.
+pub fn kinship(one: Seed, other: Seed) -> Kinship? {
+  (ours, theirs) = (try one.parents, try other.parents)
+  shared = [ours.mother, ours.father].count(at => at == theirs.mother or at == theirs.father)
+  if shared == 2 { :siblings } else if shared == 1 { :half_siblings } else { none }
+}
+
 pub type Fate = waiting | eaten | spared | died
 
 // `is_ailing` means that the season's threat has hurt the plant.
