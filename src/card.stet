@@ -19,7 +19,11 @@ pub fn draw(edit page: Frame, game: Game, at: Size) {
   plant = season.plants[at]
   portrait.draw(edit page, 1, 3, plant, season.threat)
   name = plant_name(generation, at)
-  page.put_row(card_column, 3, [run(name, strong), run(", {parentage(generation, plant)}")])
+  page.put_row(card_column, 3, [
+    run(name, strong),
+    run(", {parentage(generation, plant)}"),
+    run(if plant.seed.is_hand_crossed { ", hand-crossed" } else { "" }),
+  ])
   meals = plant.meals().with_noun("meal", "meals")
   page.put_row(card_column, 4, [
     run(condition(plant), if plant.is_weak() { caution } else { good }),

@@ -220,3 +220,36 @@ test "no two plants from the library's packet are called siblings" {
     expect not player.press("").contains("siblings") and player.press(right).contains("mother is")
   }
 }
+
+test "a cross is named in winter, and its seeds on their cards, on this page and on the chart" {
+  var player = with_the_four()
+  _ = player.press("h")
+  _ = player.cross(ada, amos)
+  expect player.press("\r\r").contains("Ada with Amos")
+
+  _ = player.press("\r")
+  on_cards = player.find_hand_crossed("s")
+  expect on_cards.size == 2
+  _ = player.press("h")
+  expect player.find_hand_crossed(right) == on_cards
+
+  // Eating the whole third row ends the game.
+  _ = player.press("\r\r\r" + "ey".repeat(16) + "\r\r\x1b[A")
+  expect player.app.screen is :family and player.find_hand_crossed(right) == on_cards
+}
+
+// Steps along a row of 16 with this key, and returns the positions that are called hand-crossed.
+fn Player.find_hand_crossed(edit self, key: Str) -> List<Int> {
+  var found = List<Int>()
+  for at in 0..16 {
+    screen = @press("")
+    if screen.contains("hand-crossed") {
+      expect screen.contains("child of Ada and Amos")
+      found.push(at)
+    }
+
+    _ = @press(key)
+  }
+
+  found
+}

@@ -127,6 +127,11 @@ fn loss_note(lost: [Variant]) -> Text {
 
 fn draw_chosen(edit page: Frame, game: Game, chosen: Place) {
   plant = game.seasons[chosen.generation].plants[chosen.at]
+
+  // This is set into the rule above the details, since neither of their lines always has room for
+  // it.
+  if plant.seed.is_hand_crossed { page.put(1, 19, "hand-crossed ", blossom) }
+
   genome = plant.seed.genome
   scores = Trait.all.map(wanted => "{wanted.name} {genome.score(wanted)}").join(", ")
   page.put_row(1, 20, [

@@ -1,4 +1,4 @@
-import ./gardeners { keep_best, play, random_game }
+import ./gardeners { keep_best, play, random_game, watch_crossing_game }
 import ./genes { all_variants }
 import ./model
 import ./pages { drawn, read_cells, read_rows }
@@ -83,11 +83,17 @@ test "each row has its weather, and every plant's fate in that plant's place" (n
 }
 
 test "the chosen plant has its own name, both parents, its traits and both copies of each gene" {
-  game = random_game(1)
+  game = if each(false, true) {
+    watch_crossing_game(2, _ => {})
+  } else {
+    random_game(1)
+  }
+
   chosen = Place { generation: each(0..9), at: each(0..16) }
   rows = read_rows(drawn((edit page) => draw(edit page, game, chosen)))
   row = game.seasons[chosen.generation].plants
   plant = row[chosen.at]
+  expect rows[19].starts_with("hand-crossed ") == plant.seed.is_hand_crossed
   scores = Trait.all.map(wanted => "{wanted.name} {model.points(plant, wanted)}").join(", ")
   expect rows[20] == "{model.introduction(row, chosen.generation, chosen.at)}: {scores}"
 

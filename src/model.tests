@@ -72,6 +72,12 @@ pub fn introduction(row: [Plant], generation: Size, at: Size) -> Text {
   "{name}, child of {couple.join(" and ")}"
 }
 
+// The mother's position and the father's, or neither for a plant from the library's packet.
+pub fn parents(plant: Plant) -> List<Int> {
+  pair = plant.seed.parents else return []
+  [pair.mother, pair.father]
+}
+
 pub fn is_inbred(plant: Plant) -> Bool {
   Gene.all.count(gene => ranks(plant, gene)[0] == ranks(plant, gene)[1]) >= 6
 }

@@ -7,7 +7,7 @@ import ./history { lost_between }
 import ./paint { bad, bar, caution, good, muted, plain, run, soil, strong }
 import ./season { Season, meals_needed }
 import ./verdict { min_variety, total_score, variety }
-import ./words { average, change_in_average, listed, plant_name, weather_name }
+import ./words { average, change_in_average, cross_name, listed, plant_name, weather_name }
 
 const text_column = 24
 const text_width = 55
@@ -39,10 +39,11 @@ pub fn draw(edit page: Frame, game: Game) {
   paint.rule(edit page, 1)
   for row, line in envelope { page.put(2, 3 + row, line, soil) }
   page.put(6, 8, "harvest  {number}", muted)
+  draw_hand_crosses(edit page, ended, number - 1)
 
   is_last = game.stage() is :returned
   paint.paragraph(edit page, text_column, 3, text_width, [household_news(ended, is_last)])
-  paint.paragraph(edit page, text_column, 6, text_width, [run(crossing_news(ended, number - 1))])
+  paint.paragraph(edit page, text_column, 6, text_width, [run(bees_news(sown, number - 1))])
   for wanted in Trait.all { draw_trait(edit page, 10 + Int(wanted), wanted, ended, sown) }
 
   left = variety(sown)
@@ -66,13 +67,22 @@ fn household_news(ended: Season, is_last_winter: Bool) -> Run {
   run("The household was fed, with {left} left in the pantry.", good)
 }
 
-fn crossing_news(ended: Season, generation: Size) -> Text {
-  var names = List<Text>()
-  for at, plant in ended.plants {
-    if plant.fate is :spared { names.push(plant_name(generation, at)) }
+fn draw_hand_crosses(edit page: Frame, ended: Season, generation: Size) {
+  if ended.crosses.is_empty() { return }
+  page.put(2, 17, "You crossed", strong)
+  for at, cross in ended.crosses { page.put(2, 18 + at, cross_name(generation, cross), plain) }
+}
+
+// A plant that was crossed by hand may be a parent of none of the bees' seeds.
+fn bees_news(sown: Season, generation: Size) -> Text {
+  var parents = Set<Size>()
+  for plant in sown.plants {
+    if plant.seed.parents is some(pair) and not plant.seed.is_hand_crossed {
+      parents.extend([pair.mother, pair.father])
+    }
   }
 
-  "The bees crossed {listed(names)}."
+  "The bees crossed {listed(parents.keys().sorted().map(at => plant_name(generation, at)))}."
 }
 
 fn draw_trait(edit page: Frame, row: Int, wanted: Trait, ended: Season, sown: Season) {

@@ -1,7 +1,8 @@
-import ./gardeners { watch_random_game }
+import ./gardeners { watch_crossing_game, watch_random_game }
 import ./genes { Gene }
 import ./model
 import ./pages { drawn, read_rows, squeezed }
+import ./plant { Parents }
 
 fn check_report(game: Game) {
   number = game.seasons.size - 1
@@ -19,7 +20,19 @@ fn check_report(game: Game) {
       "The household was fed, with {min(spare, 12).with_noun("meal", "meals")} left in the pantry."
     }
 
-  parents = List.filled_by(16, at => at).filter(at => ended[at].fate is :spared)
+  crosses = game.seasons[number - 1].crosses
+  names = List.filled_by(16, at => plant_name(number - 1, at))
+  expect squeezed(read_rows(page, 0, text_column)[16..].join(" "))
+    == (if crosses.is_empty() { "" } else { "You crossed " })
+      + crosses.map(pair => "{names[pair.mother]} with {names[pair.father]}").join(" ")
+
+  // A hand cross accounts for two of a plant's children, and any others are the bees' work.
+  parents = List.filled_by(16, at => at).filter(at => {
+    children = sown.count(plant => model.parents(plant).has(at))
+    by_hand = 2 * crosses.count(pair => pair.mother == at or pair.father == at)
+    ended[at].fate is :spared and (by_hand == 0 or children > by_hand)
+  })
+
   expect squeezed(rows[6..10].join(" "))
     == "The bees crossed {listed(parents.map(at => plant_name(number - 1, at)))}."
 
@@ -68,6 +81,23 @@ test "so does the report after sparing as few plants as can be, or as many" (num
   spared = each(2, 12, 16)
   while game.stage() is :choosing(at) {
     game.decide(if at < spared { :spare } else { :eat })
+  }
+
+  game.end_season()
+  check_report(game)
+}
+
+test "so does the report of a season with hand crosses" (number: u16) {
+  _ = watch_crossing_game(number, game => if game.stage() is :choosing(_) | :returned {
+    check_report(game)
+  })
+}
+
+test "it has room for 16 flowers and four crosses" (number: u16) {
+  var game = Game.new(number)
+  while game.stage() is :choosing(_) { game.decide(:spare) }
+  for at in 0..4 {
+    expect game.cross(Parents { mother: 15 - at, father: 11 - at }) is none
   }
 
   game.end_season()
