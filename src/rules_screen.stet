@@ -1,6 +1,6 @@
 // The page that opens the game, and that ? brings back.
 import extra/tui { Frame }
-import ./breeding { packet_size }
+import ./breeding { max_crosses, packet_size, seeds_per_cross }
 import ./game { season_count }
 import ./genes { all_variants }
 import ./paint { blossom, muted, run }
@@ -28,6 +28,13 @@ const sections: List<(Text, Text)> = [
       + " returns.",
   ),
   (
+    "Cross",
+    "Once the row is decided, h lets you make up to {max_crosses} crosses by hand. Space picks the"
+      + " mother and then the father, and u takes one back. Each sets {seeds_per_cross} seeds. The"
+      + " bees set the rest, and need one for each spared plant that you leave out. Crossing only"
+      + " the best drains variety.",
+  ),
+  (
     "Endure",
     "Hidden genes shield a plant from drought, rust and mildew. It thrives with ◆◆, ails with ◆, and"
       + " may die with none. Bad years reveal those genes, and so does your lens. Beware a plant"
@@ -47,10 +54,11 @@ pub fn draw(edit page: Frame, packet_number: Int) {
   page.put(1, 1, "Each plant is either dinner or a parent.", muted)
   paint.rule(edit page, 2)
 
+  // There's no room for blank lines between the sections.
   var row = 3
   for (title, text) in sections {
     page.put(1, row, title, blossom)
     paint.paragraph(edit page, text_column, row, text_width, [run(text)])
-    row += tui.wrap([run(text)], text_width).size + 1
+    row += tui.wrap([run(text)], text_width).size
   }
 }

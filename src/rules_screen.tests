@@ -1,3 +1,5 @@
+import ./pages { drawn, squeezed }
+
 // The numbers are written out here, as they are in the claims that hold the library to them.
 test "the page gives the terms that the library and the household keep to" {
   var page = Frame.new((paint.page_columns, paint.page_rows))
@@ -11,4 +13,12 @@ test "the page gives the terms that the library and the household keep to" {
   expect rules.contains(
     "A healthy strain still has 20 of its 36 variants, and 4 seeds with a shield from each threat."
   )
+}
+
+test "the page explains crossing by hand, and has room for every word" {
+  rules = squeezed(drawn((edit page) => draw(edit page, 4321)).text())
+  expect rules.contains("h lets you make up to 4 crosses by hand.")
+    and rules.contains("sets 2 seeds")
+  expect rules.contains("Crossing only the best drains variety.")
+  for (title, text) in sections { expect rules.contains("{title} {text}") }
 }
