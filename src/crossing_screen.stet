@@ -20,6 +20,8 @@ pub fn draw(edit page: Frame, game: Game, pairing: Pairing, lens: Lens) {
     "Flower {spared.count(at => at <= pairing.shown)} of {spared.size}",
   )
   page.put(1, 1, "Left and Right move along the plants that you spared.", muted)
+  looks = lens.looks_left().with_noun("look", "looks")
+  paint.put_right(edit page, paint.page_columns - 1, 1, "Lens: {looks} left", plain)
   paint.rule(edit page, 2)
   card.draw(edit page, game, pairing.shown)
   draw_genes(edit page, season, pairing.shown, lens)

@@ -62,7 +62,7 @@ test "l spends a leftover look on the plant that's shown" {
   page = player.frame_after("l")
   expect hidden_genes(page)
     == ["Leaves Tender +1 Bitter ◆◆", "Roots Deep ◆◆ Shallow +1", "Crown Wiry ◆◆ Soft"]
-  expect player.press("l") == page.text()
+  expect page.text().contains("2 looks left") and player.press("l") == page.text()
 
   page_of_ada = player.frame_after(left.repeat(3))
   expect hidden_genes(page_of_ada) == unknown and page_of_ada.text().contains("lens (2 left)")
