@@ -1,7 +1,7 @@
 import ./gardeners { cross_at_random, pantry_first, play, random_game, watch_crossing_game }
 import ./genes { all_variants }
 import ./model
-import ./players { Player }
+import ./players { Player, left, right }
 
 test "a packet's number settles the whole game" (number: PacketNumber) {
   expect play(number, pantry_first).seasons == play(number, pantry_first).seasons
@@ -125,6 +125,12 @@ test "until a threat comes, no screen depends on the shields against it" (number
   while one.app.screen is :winter or one.app.game.current().threat != threat {
     if one.app.screen is :verdict { return }
     expect frames.0.runs() == frames.1.runs()
+    if one.app.screen is :garden and one.app.game.can_cross() {
+      for step in ["h", " ", right, " ", " ", right, right, " ", left, "\r"] {
+        expect one.frame_after(step).runs() == other.frame_after(step).runs()
+      }
+    }
+
     key = match (one.app.screen, one.app.game.stage()) {
       _ if one.app.question is not none => "y"
       (:garden, :choosing(at)) => if pantry_first(one.app.game, at) is :eat { "e" } else { "s" }

@@ -40,12 +40,7 @@ fn check_card(page: Frame, game: Game, at: Size) {
   rows = read_rows(page, card_column)
   expect rows[3] == model.introduction(row, game.seasons.size - 1, at)
 
-  health = if model.is_inbred(plant) {
-    if plant.is_ailing { "Inbred and ailing" } else { "Inbred and weak" }
-  } else {
-    if plant.is_ailing { "Ailing" } else { "Thriving" }
-  }
-
+  health = model.health(plant)
   expect rows[4] == "{health}. It would make {model.meals(plant).with_noun("meal", "meals")}."
   expect read_rows(page, card_column, gene_column)[6..15] == Trait.all.flat_map(wanted => {
     points = model.points(plant, wanted)

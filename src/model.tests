@@ -82,6 +82,14 @@ pub fn is_inbred(plant: Plant) -> Bool {
   Gene.all.count(gene => ranks(plant, gene)[0] == ranks(plant, gene)[1]) >= 6
 }
 
+pub fn health(plant: Plant) -> Str {
+  if is_inbred(plant) {
+    if plant.is_ailing { "Inbred and ailing" } else { "Inbred and weak" }
+  } else {
+    if plant.is_ailing { "Ailing" } else { "Thriving" }
+  }
+}
+
 pub fn meals(plant: Plant) -> Int {
   full = 2 + (2 * points(plant, :size) + points(plant, :flavor)) / 7
   if plant.is_ailing or is_inbred(plant) { (full + 1) / 2 } else { full }

@@ -351,10 +351,10 @@ test "the spared plants flower at the end of the row" {
 test "no run of keys breaks a screen, or changes a choice that was made" (number: u16, luck: u16) {
   set_time_limit(120s)
   var player = Player(number), rng = random.new(luck)
-  for _ in 0..250 {
+  keys: [Str] = ["e", "s", "e", "s", "\r", "\r", "l", "y", "?", "\x1b[A", "\x1b[C", "h", " ", "u"]
+  for _ in 0..320 {
     before = copy player.app.game
-    key = rng.choice<Str>(["e", "s", "e", "s", "\r", "\r", "l", "y", "?", "\x1b[A", "\x1b[C"])
-      else panic("no keys")
+    key = keys[rng.below(keys.size)]
     _ = player.press(key)
     after = player.app.game
     for generation, season in before.seasons {
