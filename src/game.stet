@@ -1,8 +1,11 @@
 // A whole loan, from the borrowed packet to the one that's returned.
 import random { Rng }
-import ./breeding { Refusal, borrow_packet, is_bred_from, min_parents, packet_size, save_seed }
+import ./breeding {
+  Refusal, borrow_packet, has_two_of_each, is_bred_from, leaves_none_childless, min_parents,
+  packet_size, save_seed,
+}
 import ./genes { Threat, Variant }
-import ./plant { Parents, is_fairly_treated }
+import ./plant { Parents, Seed, is_fairly_treated }
 import ./season { Choice, Season, meals_needed, pantry_size }
 import ./terms
 
@@ -38,6 +41,16 @@ pub type Game {
     every plant in @seasons[at].plants { is_bred_from(plant.seed, @seasons[at - 1].plants) }
   }
 
+  // Each hand cross gives two seeds of just its mother and father, and every spared plant has a
+  // child.
+  claim every at in 1..@seasons.size {
+    has_two_of_each(seeds_of(@seasons[at]), @seasons[at - 1].crosses)
+  }
+
+  claim every at in 1..@seasons.size {
+    leaves_none_childless(seeds_of(@seasons[at]), @seasons[at - 1].plants)
+  }
+
   // Each season has the weather that was forecast for it, and the library's trial harms no seed.
   claim every at, season in @seasons { season.threat == (@weather.get(at) else none) }
   claim every season in @seasons {
@@ -64,9 +77,11 @@ pub type Game {
       and every at in 0..(old @seasons.size - 1) { @seasons[at] == (old @seasons)[at] }
   }
 
-// No plant has been eaten or spared yet.
+spec fn seeds_of(season: Season) -> [Seed] { season.plants.map(plant => plant.seed) }
+
+// No plant has been eaten, spared or crossed yet.
 spec fn is_undecided(season: Season) -> Bool {
-  every plant in season.plants { plant.fate is :waiting | :died }
+  season.crosses.is_empty() and every plant in season.plants { plant.fate is :waiting | :died }
 }
 
 pub fn Game.new(packet_number: PacketNumber) -> Game {
@@ -185,8 +200,9 @@ pub fn Game.end_season(edit self) {
 
   // The next row, or the packet that goes back, is exactly the seed that this row's crosses made.
   claim save_seed.calls.size == 1
-  claim @stage() is :failed(_) or any save_seed(row, _, _) returned saved {
+  claim @stage() is :failed(_) or any save_seed(row, crosses, _) returned saved {
     row == (old self).current().plants
+      and crosses == (old self).current().crosses
       and saved is some(packet)
       and is_permutation(@current().plants.map(plant => plant.seed), packet)
   }

@@ -24,12 +24,18 @@ pub type Season {
   // The crosses that the gardener has made by hand among these plants, in order.
   pub readonly crosses: List<Parents> = [],
 }
+  claim @crosses.is_empty() or every plant in @plants { plant.fate is not :waiting }
+  claim every cross in @crosses { terms.is_couple(cross, @plants) }
+
+  // The crosses are allowed, and still would be if the latest ones were taken back.
+  claim every kept in 1..=@crosses.size { terms.allows_crosses(@plants, @crosses[..kept]) }
 
 // The earliest plants come up first, so a gardener who fills the pantry first breeds for lateness.
 pub fn Season.sow(seeds: [Seed], threat: Threat?, pantry: Pantry, edit rng: Rng) -> Season {
   claim result.threat == threat and result.pantry == pantry and result.plants.size == seeds.size
   claim every plant in result.plants { seeds.has(plant.seed) and plant.fate is :waiting | :died }
 
+  claim result.crosses.is_empty()
   claim every plant in result.plants { is_fairly_treated(plant, threat) }
 
   // Every seed is sown just once, so none is dropped, and none is doubled.
@@ -60,6 +66,7 @@ pub fn Season.decide(edit self, choice: Choice) {
 
   // One waiting plant gets the fate that was chosen, and nothing else changes.
   claim @threat == old @threat and @pantry == old @pantry and @plants.size == old @plants.size
+  claim @crosses == old @crosses
   claim every at, before in old @plants {
     if (old self).next_up() == at {
       before.fate is :waiting
@@ -89,6 +96,11 @@ pub fn Season.is_spared(self, at: Size) -> Bool {
 // Adds a hand cross, or returns why it's refused. No seed is drawn until the season ends.
 pub fn Season.cross(edit self, pair: Parents) -> Refusal? {
   require @is_spared(pair.mother) and @is_spared(pair.father) and pair.mother != pair.father
+  require @next_up() is none
+
+  claim (result is none) == terms.allows_crosses(@plants, old @crosses + [pair])
+  claim @crosses == if result is none { old @crosses + [pair] } else { old @crosses }
+  claim @threat == old @threat and @pantry == old @pantry and @plants == old @plants
 
   wanted = @crosses + [pair]
   if refusal(@plants, wanted) is some(reason) { return reason }
@@ -97,7 +109,12 @@ pub fn Season.cross(edit self, pair: Parents) -> Refusal? {
 }
 
 // Takes back the latest hand cross, if there is one.
-pub fn Season.take_back_cross(edit self) { _ = @crosses.pop() }
+pub fn Season.take_back_cross(edit self) {
+  claim @crosses == (old @crosses)[..max(old @crosses.size - 1, 0)]
+  claim @threat == old @threat and @pantry == old @pantry and @plants == old @plants
+
+  _ = @crosses.pop()
+}
 
 // The meals that the household has so far for this winter.
 pub fn Season.food(self) -> Int {

@@ -4,7 +4,7 @@
 // This reads a plant's genes for itself, and has its own numbers. Keep it apart from the code that
 // it checks, or one slip would change both.
 import ./genes { Genome, Threat, Trait }
-import ./plant { Plant }
+import ./plant { Parents, Plant }
 
 // A gene's position on a strand.
 pub type Locus = Int where 0 <= it < 9
@@ -91,3 +91,27 @@ pub spec fn food(pantry: Int, row: [Plant]) -> Int {
 }
 
 pub spec fn goes_hungry(pantry: Int, row: [Plant]) -> Bool { food(pantry, row) < 24 }
+
+// Two different spared plants of the row.
+pub spec fn is_couple(pair: Parents, row: [Plant]) -> Bool {
+  pair.mother != pair.father
+    and pair.mother < row.size
+    and pair.father < row.size
+    and row[pair.mother].fate is :spared
+    and row[pair.father].fate is :spared
+}
+
+pub spec fn is_in_no_cross(at: Int, crosses: [Parents]) -> Bool {
+  every cross in crosses { cross.mother != at and cross.father != at }
+}
+
+// How many spared plants are in no hand cross.
+pub spec fn uncrossed_in(row: [Plant], crosses: [Parents]) -> Int {
+  range_list(0, row.size).count(at => {
+    row.get(at) is some(plant) and plant.fate is :spared and is_in_no_cross(at, crosses)
+  })
+}
+
+pub spec fn allows_crosses(row: [Plant], crosses: [Parents]) -> Bool {
+  crosses.size <= 4 and 16 - 2 * crosses.size >= uncrossed_in(row, crosses)
+}
