@@ -3,15 +3,26 @@ import extra/tui { Frame, Style }
 import ./breeding { Refusal, max_crosses, seeds_left_to_bees, spared_positions }
 import ./card { card_column }
 import ./game { Game, season_count }
-import ./genes { Gene, Trait }
+import ./genes { Gene, Trait, Variant }
 import ./paint { bad, blossom, caution, muted, plain, run, strong }
 import ./pairing { Pairing }
 import ./plant { Kinship, Seed, kinship }
 import ./season { Season }
-import ./sight { Lens, has_one_spared_carrier }
-import ./words { cross_name, listed, plant_name }
+import ./sight { Lens, has_one_spared_carrier, is_revealed }
+import ./words { cross_name, effect, listed, plant_name }
+
+// The plant at this position has the variant, and the weather or the lens has revealed it.
+spec fn may_show(variant: Variant, season: Season, at: Size, lens: Lens) -> Bool {
+  season.plants.get(at) is some(plant)
+    and plant.seed.genome.carries(variant)
+    and is_revealed(variant.gene, season.threat, at, lens)
+}
 
 pub fn draw(edit page: Frame, game: Game, pairing: Pairing, lens: Lens) {
+  // The page never names a variant that's still hidden, or says what it gives.
+  claim before Variant.title(variant) { may_show(variant, game.current(), pairing.shown, lens) }
+  claim before effect(variant) { may_show(variant, game.current(), pairing.shown, lens) }
+
   season = game.current()
   spared = spared_positions(season.plants)
   paint.heading(

@@ -162,15 +162,43 @@ pub fn Game.decide(edit self, choice: Choice) {
 // game.
 pub fn Game.can_cross(self) -> Bool { @stage() is :harvested and @certain_failure() is none }
 
+// Nothing differs but the lists of crosses. In particular, no random number has been drawn.
+spec fn differs_only_in_crosses(one: Game, other: Game) -> Bool {
+  one.packet_number == other.packet_number
+    and one.weather == other.weather
+    and one.failure == other.failure
+    and identical(one.rng, other.rng)
+    and one.seasons.size == other.seasons.size
+    and every at, season in one.seasons {
+      season.threat == other.seasons[at].threat
+        and season.pantry == other.seasons[at].pantry
+        and season.plants == other.seasons[at].plants
+    }
+}
+
 // Adds a hand cross, or returns why it's refused.
 pub fn Game.cross(edit self, pair: Parents) -> Refusal? {
   require @stage() is :harvested
+
+  claim differs_only_in_crosses(self, old self)
+  claim (result is none)
+    == terms.allows_crosses(@current().plants, (old self).current().crosses + [pair])
+  claim @current().crosses
+    == if result is none {
+      (old self).current().crosses + [pair]
+    } else {
+      (old self).current().crosses
+    }
 
   @seasons[@seasons.size - 1].cross(pair)
 }
 
 pub fn Game.take_back_cross(edit self) {
   require @stage() is :harvested
+
+  claim differs_only_in_crosses(self, old self)
+  claim @current().crosses
+    == (old self).current().crosses[..max((old self).current().crosses.size - 1, 0)]
 
   @seasons[@seasons.size - 1].take_back_cross()
 }
@@ -180,6 +208,9 @@ pub fn Game.end_season(edit self) {
   require @stage() is :harvested
 
   claim @seasons[..old @seasons.size] == old @seasons
+
+  // All of its luck comes from the packet's number.
+  claim never uses Random
 
   // The game is lost only for want of parents, or to a second hungry winter.
   claim (@stage() is :failed(_))

@@ -34,6 +34,10 @@ pub fn Pairing.move(edit self, season: Season, direction: Direction) {
 
 // Picks the plant that's shown as the mother, lets her go, or crosses her with it.
 pub fn Pairing.pick(edit self, edit game: Game) {
+  // The only cross that it makes is of the mother that was picked and the plant that's shown.
+  claim before Game.cross(_, pair) { old @mother == pair.mother and old @shown == pair.father }
+  claim Game.cross.calls.size <= 1
+
   match @mother {
     none => @mother = @shown
     some(mother) if mother == @shown => @mother = none

@@ -81,6 +81,8 @@ pub fn scarcity(variant: Variant, season: Season) -> Scarcity? {
 // For a variant of a spared plant: whether no other spared plant has it. It's false if the answer
 // would give away other plants' hidden genes.
 pub fn has_one_spared_carrier(variant: Variant, season: Season) -> Bool {
+  claim not result or is_plain_to_see(variant.gene, season.threat)
+
   is_on_show(variant.gene, season) and carriers(variant, season, :spared) == 1
 }
 

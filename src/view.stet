@@ -37,6 +37,15 @@ pub fn show(edit app: App) {
 
   claim never uses Lens.examine except [garden_keys, crossing_keys]
 
+  // Only Space makes a hand cross, and only u takes one back.
+  claim before Game.cross(_, _) {
+    last ui.is_pressed(key, mods, _) returned true and mods is :plain and key == :char(' ')
+  }
+
+  claim before Game.take_back_cross(_) {
+    last ui.is_pressed(key, mods, _) returned true and mods is :plain and key == :char('u')
+  }
+
   ui.with_size((columns, rows) => {
     // The game's keys are off here, so that nobody eats a plant that they can't see.
     if columns < page_columns or rows <= page_rows {
@@ -142,15 +151,18 @@ fn garden_keys(edit app: App) {
 }
 
 fn crossing_keys(edit app: App) {
+  // Here the lens is only ever used on the plant that's shown.
+  claim before Lens.examine(_, at) { old app.screen is :crossing(seen) and seen.shown == at }
+
   :crossing(pairing) = edit app.screen else panic("the crossing page isn't open")
-  if ui.is_pressed(:left) { pairing.move(app.game.current(), :left) }
-  if ui.is_pressed(:right) { pairing.move(app.game.current(), :right) }
   if ui.is_pressed(:char(' '), help: space_help(pairing)) { pairing.pick(edit app.game) }
   if not app.game.current().crosses.is_empty() and ui.is_pressed(:char('u'), help: "take back") {
     pairing.take_back(edit app.game)
   }
 
   if is_lens_wanted(app.lens, pairing.shown) { app.lens.examine(pairing.shown) }
+  if ui.is_pressed(:left) { pairing.move(app.game.current(), :left) }
+  if ui.is_pressed(:right) { pairing.move(app.game.current(), :right) }
   if ui.is_pressed(:enter, help: "done") or ui.is_pressed(:escape) { app.screen = :garden }
 }
 
