@@ -1,4 +1,5 @@
-// Plays a whole game in the built program, PROGRAM, on a terminal of its own.
+// Plays a whole game in the built program, PROGRAM, on a terminal of its own, and then a season
+// with hand crosses.
 import exec
 import net
 import settings
@@ -39,7 +40,16 @@ fn main() {
   wait_for(terminal, edit screen, "REFUSED")
   terminal.add("\r".bytes)
   wait_for(terminal, edit screen, "The family chart")
-  terminal.add("q".bytes)
+
+  // The fullest page there is has 16 flowers and four crosses. Escape has to arrive by itself.
+  terminal.add("r{"s".repeat(16)}h{" \x1b[C \x1b[C".repeat(5)}".bytes)
+  wait_for(terminal, edit screen, "Flower 11 of 16")
+  wait_for(terminal, edit screen, "8 seeds are left to the bees.")
+  terminal.add("\x1b".bytes)
+  wait_for(terminal, edit screen, "the bees are busy")
+  terminal.add("\r".bytes)
+  wait_for(terminal, edit screen, "Anouk with Arlo")
+  terminal.add("qy".bytes)
 
   // Read to the end, since it can't end while the terminal's buffer is full.
   while tasks.limit_waits(10s, () => terminal.next()) is not none {}
