@@ -2,8 +2,9 @@
 
 A gardening game for the terminal. You borrow 16 beet seeds from a seed library, and have to return
 a healthy strain eight seasons later. Plants come up one at a time, and each is either dinner or a
-parent. Spare only the best, and you'll drain the variety that dry years and blights call for. At
-the end, a family chart shows what you improved and what you lost.
+parent. Spare only the best, and you'll drain the variety that dry years and blights call for. The
+bees cross the plants that you spare, and you can make up to four crosses a season by hand. At the
+end, a family chart shows what you improved and what you lost.
 
     stet build       # writes tmp/main
     tmp/main         # borrows a random packet
@@ -15,7 +16,10 @@ It needs a terminal of at least 80 by 24. A game isn't saved.
 |-|-|
 | `e`, `s` | Eat the plant, or spare it to flower |
 | `l` | See its hidden genes through the lens, three times a season |
-| Enter | Go on to the next screen |
+| `h` | Open the crossing page, once every plant is decided |
+| Left, Right | On that page, move along the spared plants |
+| Space, `u` | Pick the mother and then the father, or take back the latest cross |
+| Enter | Go on to the next screen. Like Escape, it also closes the crossing page |
 | Arrows | Trace a plant's ancestors and descendants on the family chart |
 | `n`, `r` | After a game, borrow a new packet, or retry this one |
 | `?`, `q` | Show the rules, or quit |
@@ -24,6 +28,15 @@ It needs a terminal of at least 80 by 24. A game isn't saved.
 
 - Every seed that you grow after the first season gets one copy of each gene from each of two
   different plants that you spared the season before. So an eaten plant has no offspring.
+- Each hand cross gives just two hand-crossed seeds, of its mother and father, and no other seed is
+  hand-crossed. Every spared plant is a parent of at least one seed. A new season has no crosses.
+- A cross is refused just when it would be the fifth, or would leave the bees fewer seeds than there
+  are spared plants in no hand cross. The words that say why are only tested.
+- A cross is made only after Space, of the mother that's picked and the plant that's shown, and is
+  taken back only after a `u`. Which plants the keys pick and show is only tested.
+- Making a cross, having one refused and taking back the latest change nothing in the game but the
+  list of crosses, and draw no random number. That the other keys on the page leave the seeds alone
+  is only tested.
 - A variant that has died out never returns, and nor does one that no spared plant carries.
 - Eating a plant adds its meals to the household's food once, and sparing it adds none. The pantry
   starts with 12, and keeps just the meals beyond the 24 that were needed, up to 12. A plant makes
@@ -44,16 +57,22 @@ It needs a terminal of at least 80 by 24. A game isn't saved.
   and that the page of rules gives the same terms, are only tested.
 - A row's variety, trait totals, shielded seeds, copies of each variant and lost variants are
   counted correctly. Putting them on a screen is only tested.
-- The garden calls `Variant.title` or `effect`, for a variant's name or what it gives, only if the
-  plant that's up has it, and it's visible or the weather or the lens has revealed it. The winter
-  report calls `Variant.title` for no hidden variant. Other ways to give a gene away, such as reading
-  the table of genes, a count, a color or the picture, are only tested.
-- The lens is used only after an `l`, on the plant that's up, and forgets it when the season ends.
+- The garden and the crossing page call `Variant.title` or `effect`, for a variant's name or what it
+  gives, only if the plant that's shown has it, and it's visible or the weather or the lens has
+  revealed it. The winter report calls `Variant.title` for no hidden variant. Other ways to give a
+  gene away, such as reading the table of genes, a mark, a count, a color or the picture, are only
+  tested.
+- The lens is used only after an `l`, on the plant that's up or that the crossing page shows, and
+  forgets it when the season ends.
 
 ## What's only tested
 
 - That inheritance is fair, what the borrowed packet holds, which plants ail in a bad year, and how
   many of those with no shield die.
+- The order in which the bees take their mothers, and that with no hand cross a packet grows as it
+  did before there were any.
+- When `h` opens the crossing page, and all that the page shows. It's compared with a plain model
+  (src/pairing.tests) under random keys.
 - The question before a choice that would end the game early. It's tested by trying every way to
   finish some thin rows.
 - The garden, the winter report, the letter and both pages of the family chart. They're compared
