@@ -2,7 +2,11 @@
 
 ## Open questions about the spec
 
-There are none.
+- The ticket asks for "the chart that I get at the end" during a game, but that chart shows every
+  hidden gene, against rule 7. The rule is kept, so until the game is over the chart leaves out what
+  hasn't been revealed. Is that what you want, or should opening the chart reveal them?
+- The lens forgets its looks when a season ends, so the chart doesn't show them for past seasons.
+  Should it remember them?
 
 ## What must always hold
 
@@ -12,11 +16,16 @@ There are none.
 4. A choice to eat or spare is final, and only my own key makes it.
 5. The library judges the packet that I really grew, after eight seasons, by the terms it gave me.
 6. The family chart tells the truth about what I improved and what I lost.
-7. A hidden gene stays hidden until something in the game reveals it, on the crossing page too.
+7. A hidden gene stays hidden until something in the game reveals it, on the crossing page and the
+   family chart too.
 8. Each hand cross gives two seeds of just the mother and father that I picked, and every spared
    plant is a parent of at least one seed.
 9. Trying things costs nothing and gains nothing: the same packet, choices and final list of crosses
    give the same seeds, whatever I looked at or took back.
+10. Looking at the chart changes nothing: the same packet, choices and crosses give the same game,
+    however often I open it.
+11. Whatever the chart tells me about a past season during a game is still true on the chart at the
+    end.
 
 ## Other rules that a player would notice
 
@@ -42,7 +51,7 @@ There are none.
   strain is prized if its average plant has gained 8 points over the three traits, and an heirloom
   at 14.
 - The count of variants includes the hidden ones, and a season's count includes plants that died.
-  A hidden variant that's lost isn't named until the game is over.
+  A hidden variant that's lost isn't named as lost until the game is over.
 - A dry year or a blight reveals only the gene that shields from it, and only in that season's
   plants. Hidden genes always count toward a plant's traits and toward whether it's inbred.
 - The game asks before the choice that makes it certain to end this season with nothing to return.
@@ -73,3 +82,20 @@ There are none.
 - The winter report names each hand cross, and says that the bees crossed only the plants that are
   parents of the bees' seeds. A seed from a hand cross is called "hand-crossed" on its card, on the
   crossing page and in its details on the family chart.
+
+### The family chart during a game
+
+- `f` opens it from the garden and the crossing page, with the seasons so far, this one included.
+  The cursor starts on the plant that's up or shown, or at the flowers on this season's first plant.
+- Enter goes to the page of variants, and from there back to the game. Escape or `f` goes back from
+  either page, to exactly where the player was. `?` and `q` work as in the garden, the arrows move
+  the cursor on the first page, and no other key does anything.
+- An undecided plant is "growing". One that hasn't come up yet has no details, no "hand-crossed"
+  label and no line, and is never lit as family. It counts in its row's figures. A plant that died
+  has its details and lines from the start of its season.
+- A plant's details show the hidden gene that its own season's weather revealed, and all three if
+  it has been under the lens this season. Any other is a "?".
+- The note above a row counts the hidden variants that were lost, and names only visible ones.
+- On the page of variants, a hidden variant has a bar only for a season whose weather showed it in
+  some plant, and a "?" for any other. It has a name once it has a bar, and a percentage only if it
+  has a bar this season.
