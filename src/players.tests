@@ -4,6 +4,7 @@ import extra/tui { Frame }
 import ./app { App }
 import ./view { show }
 
+pub const up = "\x1b[A"
 pub const left = "\x1b[D"
 pub const right = "\x1b[C"
 pub const escape = "\x1b"
