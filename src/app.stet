@@ -6,7 +6,9 @@ import ./pairing { Pairing }
 import ./season { Choice }
 import ./sight { Lens }
 
-pub type Screen = garden | crossing(Pairing) | winter | verdict | family | variants
+pub type Screen = garden | crossing(Pairing) | winter | verdict
+
+pub type ChartPage = family | variants
 
 // Something that the player has to confirm, since it would end the game.
 pub type Question = really_choose(Choice, Failure) | really_quit
@@ -14,7 +16,8 @@ pub type Question = really_choose(Choice, Failure) | really_quit
 pub data App {
   game: Game,
   screen: Screen = :garden,
-  // The rules cover the screen, which comes back as it was.
+  // The chart covers the screen, and the rules cover both. What's covered comes back as it was.
+  chart: ChartPage? = none,
   is_reading_rules: Bool = false,
   question: Question? = none,
   lens: Lens = Lens(),
@@ -91,7 +94,7 @@ pub fn App.has_progress_to_lose(self) -> Bool {
 }
 
 pub fn App.open_family_chart(edit self) {
-  @screen = :family
+  @chart = :family
   @chosen = Place { generation: @game.seasons.size - 1, at: 0 }
 }
 

@@ -235,7 +235,7 @@ test "a cross is named in winter, and its seeds on their cards, on this page and
 
   // Eating the whole third row ends the game.
   _ = player.press("\r\r\r" + "ey".repeat(16) + "\r\r\x1b[A")
-  expect player.app.screen is :family and player.find_hand_crossed(right) == on_cards
+  expect player.app.chart == :family and player.find_hand_crossed(right) == on_cards
 }
 
 // Steps along a row of 16 with this key, and returns the positions that are called hand-crossed.

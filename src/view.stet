@@ -1,7 +1,7 @@
 // Which screen is shown, and what each key does there.
 import extra/term_ui as ui
 import extra/tui { Frame }
-import ./app { App, Question, any_packet }
+import ./app { App, ChartPage, Question, any_packet }
 import ./crossing_screen
 import ./family_screen
 import ./game { Game }
@@ -71,13 +71,13 @@ pub fn show(edit app: App) {
 
 fn draw(edit page: Frame, app: App) {
   if app.is_reading_rules { return rules_screen.draw(edit page, app.game.packet_number) }
-  match app.screen {
-    :garden => garden_screen.draw(edit page, app.game, app.lens)
-    :crossing(pairing) => crossing_screen.draw(edit page, app.game, pairing, app.lens)
-    :winter => winter_screen.draw(edit page, app.game)
-    :verdict => verdict_screen.draw(edit page, app.game)
-    :family => family_screen.draw(edit page, app.game, app.chosen)
-    :variants => variants_screen.draw(edit page, app.game)
+  match (app.chart, app.screen) {
+    (some(:family), _) => family_screen.draw(edit page, app.game, app.chosen)
+    (some(:variants), _) => variants_screen.draw(edit page, app.game)
+    (none, :garden) => garden_screen.draw(edit page, app.game, app.lens)
+    (none, :crossing(pairing)) => crossing_screen.draw(edit page, app.game, pairing, app.lens)
+    (none, :winter) => winter_screen.draw(edit page, app.game)
+    (none, :verdict) => verdict_screen.draw(edit page, app.game)
   }
 }
 
@@ -92,6 +92,13 @@ fn handle_keys(edit app: App) {
     return
   }
 
+  if app.chart is some(page) { chart_keys(edit app, page) } else { screen_keys(edit app) }
+  if ui.is_pressed(:char('?'), help: "rules") { app.is_reading_rules = true }
+}
+
+fn screen_keys(edit app: App) {
+  proved require app.question is none
+
   match app.screen {
     :garden => garden_keys(edit app)
     :crossing(_) => crossing_keys(edit app)
@@ -103,21 +110,22 @@ fn handle_keys(edit app: App) {
       if ui.is_pressed(:enter, help: "family chart") { app.open_family_chart() }
       ending_keys(edit app)
     }
+  }
+}
+
+fn chart_keys(edit app: App, page: ChartPage) {
+  match page {
     :family => {
-      if ui.is_pressed(:enter, help: "every variant") { app.screen = :variants }
+      if ui.is_pressed(:enter, help: "every variant") { app.chart = :variants }
       if ui.is_pressed(:up) { app.move_on_chart(-1, 0) }
       if ui.is_pressed(:down) { app.move_on_chart(1, 0) }
       if ui.is_pressed(:left) { app.move_on_chart(0, -1) }
       if ui.is_pressed(:right) { app.move_on_chart(0, 1) }
-      ending_keys(edit app)
     }
-    :variants => {
-      if ui.is_pressed(:enter, help: "the letter") { app.screen = :verdict }
-      ending_keys(edit app)
-    }
+    :variants => if ui.is_pressed(:enter, help: "the letter") { app.chart = none }
   }
 
-  if ui.is_pressed(:char('?'), help: "rules") { app.is_reading_rules = true }
+  ending_keys(edit app)
 }
 
 fn garden_keys(edit app: App) {

@@ -467,6 +467,7 @@ test "no other key, paste or wait moves the game on, or opens the pages that end
     }
 
     expect (player.app.game.seasons != start.app.game.seasons) == is_move
+    expect player.app.chart is none
     is_on_crossing_page = match situation {
       :row_is_decided => event is :key(:char('h'), :plain)
       :cross_is_half_made => event is not :key(:enter | :escape, :plain)
