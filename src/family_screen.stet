@@ -1,5 +1,6 @@
 // The family chart: a row for each generation, with one plant's family traced through them, and
-// beside it what each generation gained and lost.
+// beside it what each generation gained and lost. During a game, it leaves out what the gardener
+// can't know yet.
 import extra/tui { Frame, Style }
 import ./game { Game, season_count }
 import ./genes { Gene, Trait, Variant }
@@ -17,11 +18,12 @@ const notes_width = 34
 // Where the columns of numbers end: one for each trait, and then the variety.
 const number_ends = [51, 58, 70, 79]
 
-table symbol(fate: Fate) -> (Str, Str, Style) {
-  :spared  => ("✿", "spared", blossom)
-  :eaten   => ("o", "eaten", caution)
-  :died    => ("x", "died", bad)
-  :waiting => ("•", "returned", good)
+table symbol(fate: Fate, is_over: Bool) -> (Str, Str, Style) {
+  :spared  | _     => ("✿", "spared", blossom)
+  :eaten   | _     => ("o", "eaten", caution)
+  :died    | _     => ("x", "died", bad)
+  :waiting | false => ("•", "growing", good)
+  :waiting | true  => ("•", "returned", good)
 }
 
 pub fn draw(edit page: Frame, game: Game, chosen: Place) {
@@ -31,11 +33,11 @@ pub fn draw(edit page: Frame, game: Game, chosen: Place) {
   }
 
   paint.put_right(edit page, number_ends[3], 1, "Variety", plain)
-  links = family_links(game.seasons, chosen)
+  links = known_links(game, chosen)
   for generation, season in game.seasons {
     row = 2 + 2 * generation
     page.put(1, row, generation_title(generation, season), plain)
-    draw_plants(edit page, row, generation, season, chosen, links)
+    draw_plants(edit page, row, game, generation, chosen, links)
     draw_numbers(edit page, row, season)
     if generation == 0 { continue }
     draw_links(edit page, row - 1, links.filter(link => link.child.generation == generation))
@@ -45,8 +47,21 @@ pub fn draw(edit page: Frame, game: Game, chosen: Place) {
 
   paint.rule(edit page, 19)
   draw_chosen(edit page, game, chosen)
-  legend = Fate.all.map(fate => "{symbol(fate).0} {symbol(fate).1}").reversed().join("  ")
+  symbols = Fate.all.map(fate => symbol(fate, game.is_over()))
+  legend = symbols.map(((glyph, meaning, _)) => "{glyph} {meaning}").reversed().join("  ")
   page.put(1, 22, "{legend}    The arrow keys choose a plant.", muted)
+}
+
+fn is_yet_to_come_up(game: Game, place: Place) -> Bool {
+  game.stage() is :choosing(up)
+    and place.at != up
+    and game.seasons[place.generation].plants[place.at].fate is :waiting
+}
+
+// A line would give away the parents of a plant that hasn't come up.
+fn known_links(game: Game, chosen: Place) -> List<Link> {
+  if is_yet_to_come_up(game, chosen) { return [] }
+  family_links(game.seasons, chosen).filter(link => not is_yet_to_come_up(game, link.child))
 }
 
 fn generation_title(generation: Size, season: Season) -> Text {
@@ -57,14 +72,14 @@ fn generation_title(generation: Size, season: Season) -> Text {
 fn draw_plants(
   edit page: Frame,
   row: Int,
+  game: Game,
   generation: Size,
-  season: Season,
   chosen: Place,
   links: [Link],
 ) {
-  for at, plant in season.plants {
+  for at, plant in game.seasons[generation].plants {
     place = Place { generation, at }
-    (glyph, _, lit) = symbol(plant.fate)
+    (glyph, _, lit) = symbol(plant.fate, game.is_over())
     is_family = links.any(link => link.parent == place or link.child == place)
     style = if place == chosen {
       Style { ..lit, reverse: true }
@@ -126,6 +141,10 @@ fn loss_note(lost: [Variant]) -> Text {
 }
 
 fn draw_chosen(edit page: Frame, game: Game, chosen: Place) {
+  if is_yet_to_come_up(game, chosen) {
+    return page.put(1, 20, "This plant hasn't come up yet.", plain)
+  }
+
   plant = game.seasons[chosen.generation].plants[chosen.at]
 
   // This is set into the rule above the details, since neither of their lines always has room for

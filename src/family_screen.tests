@@ -1,4 +1,5 @@
-import ./gardeners { keep_best, play, random_game, watch_crossing_game }
+import random
+import ./gardeners { keep_best, play, random_game, watch_crossing_game, watch_game_in_progress }
 import ./genes { all_variants }
 import ./model
 import ./pages { drawn, read_cells, read_rows }
@@ -59,27 +60,39 @@ table expected_symbol(fate: Fate) -> Str {
   :waiting => "•"
 }
 
+fn check_generations(rows: [Text], game: Game) {
+  for generation, season in game.seasons {
+    title = match game.weather.get(generation) {
+      none => "Returned"
+      some(none) => "{generation + 1} fair"
+      some(some(threat)) => "{generation + 1} {threat.name}"
+    }
+
+    row = season.plants
+    fates = row.map(plant => expected_symbol(plant.fate)).join(" ")
+    means = Trait.all.map(wanted => model.mean(model.total(row, wanted))).join(" ")
+    expect rows[2 + 2 * generation] == "{title} {fates} {means} {model.variants(row).size}"
+  }
+
+  expect rows[1 + 2 * game.seasons.size..19].all(row => row.is_empty())
+}
+
 test "each row has its weather, and every plant's fate in that plant's place" (number: u16) {
   // The second of these games ends early.
   for game in [random_game(number), play(number, (_, _) => :spare)] {
     rows = read_rows(drawn((edit page) => draw(edit page, game, Place { generation: 0, at: 0 })))
     expect rows[1] == "Flavor Size Earliness Variety"
     expect rows[22].starts_with("x died ✿ spared o eaten • returned ")
-    for generation, season in game.seasons {
-      title = match game.weather.get(generation) {
-        none => "Returned"
-        some(none) => "{generation + 1} fair"
-        some(some(threat)) => "{generation + 1} {threat.name}"
-      }
-
-      row = season.plants
-      fates = row.map(plant => expected_symbol(plant.fate)).join(" ")
-      means = Trait.all.map(wanted => model.mean(model.total(row, wanted))).join(" ")
-      expect rows[2 + 2 * generation] == "{title} {fates} {means} {model.variants(row).size}"
-    }
-
-    expect rows[1 + 2 * game.seasons.size..19].all(row => row.is_empty())
+    check_generations(rows, game)
   }
+}
+
+fn check_details(rows: [Text], game: Game, chosen: Place) {
+  row = game.seasons[chosen.generation].plants
+  plant = row[chosen.at]
+  expect rows[19].starts_with("hand-crossed ") == plant.seed.is_hand_crossed
+  scores = Trait.all.map(wanted => "{wanted.name} {model.points(plant, wanted)}").join(", ")
+  expect rows[20] == "{model.introduction(row, chosen.generation, chosen.at)}: {scores}"
 }
 
 test "the chosen plant has its own name, both parents, its traits and both copies of each gene" {
@@ -91,12 +104,9 @@ test "the chosen plant has its own name, both parents, its traits and both copie
 
   chosen = Place { generation: each(0..9), at: each(0..16) }
   rows = read_rows(drawn((edit page) => draw(edit page, game, chosen)))
-  row = game.seasons[chosen.generation].plants
-  plant = row[chosen.at]
-  expect rows[19].starts_with("hand-crossed ") == plant.seed.is_hand_crossed
-  scores = Trait.all.map(wanted => "{wanted.name} {model.points(plant, wanted)}").join(", ")
-  expect rows[20] == "{model.introduction(row, chosen.generation, chosen.at)}: {scores}"
+  check_details(rows, game, chosen)
 
+  plant = game.seasons[chosen.generation].plants[chosen.at]
   pairs = [Gene.leaves, Gene.roots, Gene.crown].map(gene => {
     "{model.ranks(plant, gene).map(rank => gene.variant_names[rank]).join("/")} {gene.name}"
   })
@@ -130,20 +140,17 @@ fn couple_of(seasons: [Season], generation: Size, at: Size) -> List<Size> {
   [parents.mother, parents.father]
 }
 
-test "just the chosen plant's family is lit, and joined by lines" {
-  game = random_game(2)
-  chosen = Place { generation: each(0, 1, 4, 7, 8), at: each(0..16) }
-  cells = read_cells(drawn((edit page) => draw(edit page, game, chosen)))
-  family = expected_family(game.seasons, chosen)
-  for generation in 0..9 {
+fn check_family(page: Frame, game: Game, chosen: Place, family: [Set<Size>]) {
+  cells = read_cells(page)
+  for generation in 0..game.seasons.size {
     for at in 0..16 {
       style = cells[2 + 2 * generation][11 + 2 * at].style
-      expect style.dim == not family[generation].has(at)
+      expect style.dim == not (family[generation].has(at) or chosen == Place { generation, at })
       expect style.reverse == (chosen == Place { generation, at })
     }
   }
 
-  for generation in 1..9 {
+  for generation in 1..game.seasons.size {
     (parents, children) = (family[generation - 1], family[generation])
     for at in 0..16 {
       glyph = cells[1 + 2 * generation].get(11 + 2 * at)?.glyph else ' '
@@ -152,4 +159,42 @@ test "just the chosen plant's family is lit, and joined by lines" {
       expect (glyph is '│' | '┼' | '┤' | '├' | '┬' | '┐' | '┌') == children.has(at)
     }
   }
+}
+
+test "just the chosen plant's family is lit, and joined by lines" {
+  game = random_game(2)
+  chosen = Place { generation: each(0, 1, 4, 7, 8), at: each(0..16) }
+  page = drawn((edit blank) => draw(edit blank, game, chosen))
+  check_family(page, game, chosen, expected_family(game.seasons, chosen))
+}
+
+test "during a game, a plant that hasn't come up only counts in its row's figures" (number: u16) {
+  set_time_limit(120s)
+  var rng = random.new(number)
+  _ = watch_game_in_progress(number, game => {
+    last = game.seasons.size - 1
+    row = game.current().plants
+    still_to_come = List.filled_by(16, at => Size(at)).filter(at => {
+      row[at].fate is :waiting and row[..at].any(plant => plant.fate is :waiting)
+    })
+
+    for generation in [last, rng.below(last + 1)] {
+      chosen = Place { generation, at: rng.below(16) }
+      page = drawn((edit blank) => draw(edit blank, game, chosen))
+      rows = read_rows(page)
+      check_generations(rows, game)
+      expect rows[22].starts_with("x died ✿ spared o eaten • growing ")
+
+      var family = expected_family(game.seasons, chosen)
+      family[last].retain(at => not still_to_come.has(at))
+      if generation == last and still_to_come.has(chosen.at) {
+        expect rows[19..22] == ["─".repeat(78), "This plant hasn't come up yet.", ""]
+        family = List.filled(last + 1, Set<Size>())
+      } else {
+        check_details(rows, game, chosen)
+      }
+
+      check_family(page, game, chosen, family)
+    }
+  })
 }

@@ -121,3 +121,22 @@ pub fn watch_crossing_game(packet_number: Int, watch: fn(Game)) -> Game {
 
   game
 }
+
+// The same gardener's game, but `watch` sees it only while it's on: with one plant of each row up,
+// chosen at random, and at the flowers.
+pub fn watch_game_in_progress(packet_number: Int, watch: fn(Game)) -> Game {
+  var game = Game.new(packet_number), rng = random.new(packet_number)
+  while game.stage() is :choosing(_) | :harvested {
+    watched = rng.below(16)
+    while game.stage() is :choosing(at) {
+      if at == watched { watch(game) }
+      game.decide(pantry_first(game, at))
+    }
+
+    cross_at_random(edit game, edit rng)
+    watch(game)
+    game.end_season()
+  }
+
+  game
+}
