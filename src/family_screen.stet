@@ -8,6 +8,7 @@ import ./history { Link, Place, family_links, lost_between }
 import ./paint { bad, blossom, caution, good, muted, plain, run, strong }
 import ./plant { Fate }
 import ./season { Season }
+import ./sight { Lens, is_known }
 import ./verdict { total_score, variety }
 import ./words { average, parentage, plant_name }
 
@@ -26,7 +27,7 @@ table symbol(fate: Fate, is_over: Bool) -> (Str, Str, Style) {
   :waiting | true  => ("•", "returned", good)
 }
 
-pub fn draw(edit page: Frame, game: Game, chosen: Place) {
+pub fn draw(edit page: Frame, game: Game, chosen: Place, lens: Lens) {
   paint.heading(edit page, "The family chart", "Packet {game.packet_number}")
   for wanted in Trait.all {
     paint.put_right(edit page, number_ends[Int(wanted)], 1, wanted.title, paint.trait_style(wanted))
@@ -41,12 +42,12 @@ pub fn draw(edit page: Frame, game: Game, chosen: Place) {
     draw_numbers(edit page, row, season)
     if generation == 0 { continue }
     draw_links(edit page, row - 1, links.filter(link => link.child.generation == generation))
-    losses = loss_note(lost_between(game.seasons[generation - 1], season))
+    losses = loss_note(lost_between(game.seasons[generation - 1], season), game.is_over())
     page.put(notes_column, row - 1, losses, bad)
   }
 
   paint.rule(edit page, 19)
-  draw_chosen(edit page, game, chosen)
+  draw_chosen(edit page, game, chosen, lens)
   symbols = Fate.all.map(fate => symbol(fate, game.is_over()))
   legend = symbols.map(((glyph, meaning, _)) => "{glyph} {meaning}").reversed().join("  ")
   page.put(1, 22, "{legend}    The arrow keys choose a plant.", muted)
@@ -128,24 +129,29 @@ fn draw_links(edit page: Frame, row: Int, links: [Link]) {
   }
 }
 
-// Names as many as fit, starting with the ones that a gardener would miss most.
-fn loss_note(lost: [Variant]) -> Text {
-  names = lost.sorted_by(variant => -variant.rank).map(variant => "{variant.title()}")
+// Names as many as fit, starting with the ones that a gardener would miss most. Hidden variants
+// are only counted until the game is over, as on the winter report.
+fn loss_note(lost: [Variant], is_over: Bool) -> Text {
+  if lost.is_empty() { return "" }
+  known = lost.filter(variant => is_over or not variant.gene.is_hidden())
+  names = known.sorted_by(variant => -variant.rank).map(variant => "{variant.title()}")
   for shown in reverse 1..=names.size {
-    rest = if shown < names.size { " and {names.size - shown} more" } else { "" }
+    rest = if shown < lost.size { " and {lost.size - shown} more" } else { "" }
     note = "lost {names[..shown].join(", ")}{rest}"
     if note.size <= notes_width { return note }
   }
 
-  ""
+  // One name always fits, so there was none to give.
+  "lost {lost.size.with_noun("hidden variant", "hidden variants")}"
 }
 
-fn draw_chosen(edit page: Frame, game: Game, chosen: Place) {
+fn draw_chosen(edit page: Frame, game: Game, chosen: Place, lens: Lens) {
   if is_yet_to_come_up(game, chosen) {
     return page.put(1, 20, "This plant hasn't come up yet.", plain)
   }
 
-  plant = game.seasons[chosen.generation].plants[chosen.at]
+  season = game.seasons[chosen.generation]
+  plant = season.plants[chosen.at]
 
   // This is set into the rule above the details, since neither of their lines always has room for
   // it.
@@ -158,7 +164,13 @@ fn draw_chosen(edit page: Frame, game: Game, chosen: Place) {
     run(", {parentage(chosen.generation, plant)}: {scores}"),
   ])
 
+  // The lens knows a plant by its position in this season's row, and knows nothing of earlier ones.
+  its_lens = if chosen.generation == game.seasons.size - 1 { lens } else { Lens() }
   hidden = Gene.all.filter(gene => gene.is_hidden()).map(gene => {
+    if not (game.is_over() or is_known(gene, season, chosen.at, its_lens)) {
+      return "? {gene.name}"
+    }
+
     [first, second] = genome.pair(gene)
     "{first.title()}/{second.title()} {gene.name}"
   })

@@ -3,10 +3,11 @@ import ./gardeners { keep_best, play, random_game, watch_crossing_game, watch_ga
 import ./genes { all_variants }
 import ./model
 import ./pages { drawn, read_cells, read_rows }
+import ./plant { Plant }
 
 fn chart_lines(game: Game, chosen: Place) -> List<Text> {
   var page = Frame.new((paint.page_columns, paint.page_rows))
-  draw(edit page, game, chosen)
+  draw(edit page, game, chosen, Lens())
   page.text().lines().map(line => "{line}")
 }
 
@@ -80,7 +81,8 @@ fn check_generations(rows: [Text], game: Game) {
 test "each row has its weather, and every plant's fate in that plant's place" (number: u16) {
   // The second of these games ends early.
   for game in [random_game(number), play(number, (_, _) => :spare)] {
-    rows = read_rows(drawn((edit page) => draw(edit page, game, Place { generation: 0, at: 0 })))
+    rows =
+      read_rows(drawn((edit page) => draw(edit page, game, Place { generation: 0, at: 0 }, Lens())))
     expect rows[1] == "Flavor Size Earliness Variety"
     expect rows[22].starts_with("x died ✿ spared o eaten • returned ")
     check_generations(rows, game)
@@ -103,15 +105,10 @@ test "the chosen plant has its own name, both parents, its traits and both copie
   }
 
   chosen = Place { generation: each(0..9), at: each(0..16) }
-  rows = read_rows(drawn((edit page) => draw(edit page, game, chosen)))
+  rows = read_rows(drawn((edit page) => draw(edit page, game, chosen, Lens())))
   check_details(rows, game, chosen)
-
   plant = game.seasons[chosen.generation].plants[chosen.at]
-  pairs = [Gene.leaves, Gene.roots, Gene.crown].map(gene => {
-    "{model.ranks(plant, gene).map(rank => gene.variant_names[rank]).join("/")} {gene.name}"
-  })
-
-  expect rows[21] == "Hidden genes: {pairs.join(", ")}"
+  expect rows[21] == expected_hidden_genes(plant, _ => true)
 }
 
 // For each generation, the positions of the chosen plant's ancestors, itself or its descendants.
@@ -164,7 +161,7 @@ fn check_family(page: Frame, game: Game, chosen: Place, family: [Set<Size>]) {
 test "just the chosen plant's family is lit, and joined by lines" {
   game = random_game(2)
   chosen = Place { generation: each(0, 1, 4, 7, 8), at: each(0..16) }
-  page = drawn((edit blank) => draw(edit blank, game, chosen))
+  page = drawn((edit blank) => draw(edit blank, game, chosen, Lens()))
   check_family(page, game, chosen, expected_family(game.seasons, chosen))
 }
 
@@ -174,20 +171,16 @@ test "during a game, a plant that hasn't come up only counts in its row's figure
   _ = watch_game_in_progress(number, game => {
     last = game.seasons.size - 1
     row = game.current().plants
-    still_to_come = List.filled_by(16, at => Size(at)).filter(at => {
-      row[at].fate is :waiting and row[..at].any(plant => plant.fate is :waiting)
-    })
-
     for generation in [last, rng.below(last + 1)] {
       chosen = Place { generation, at: rng.below(16) }
-      page = drawn((edit blank) => draw(edit blank, game, chosen))
+      page = drawn((edit blank) => draw(edit blank, game, chosen, Lens()))
       rows = read_rows(page)
       check_generations(rows, game)
       expect rows[22].starts_with("x died ✿ spared o eaten • growing ")
 
       var family = expected_family(game.seasons, chosen)
-      family[last].retain(at => not still_to_come.has(at))
-      if generation == last and still_to_come.has(chosen.at) {
+      family[last].retain(at => not model.is_still_to_come(row, at))
+      if generation == last and model.is_still_to_come(row, chosen.at) {
         expect rows[19..22] == ["─".repeat(78), "This plant hasn't come up yet.", ""]
         family = List.filled(last + 1, Set<Size>())
       } else {
@@ -195,6 +188,97 @@ test "during a game, a plant that hasn't come up only counts in its row's figure
       }
 
       check_family(page, game, chosen, family)
+    }
+  })
+}
+
+// `is_shown` says which of the plant's hidden genes have been revealed.
+fn expected_hidden_genes(plant: Plant, is_shown: fn(Gene) -> Bool) -> Text {
+  pairs = [Gene.leaves, Gene.roots, Gene.crown].map(gene => {
+    names = model.ranks(plant, gene).map(rank => gene.variant_names[rank]).join("/")
+    "{if is_shown(gene) { names } else { "?" }} {gene.name}"
+  })
+
+  "Hidden genes: {pairs.join(", ")}"
+}
+
+test "during a game, a plant shows what its own weather or this season's lens revealed" (
+  number: u16,
+) {
+  set_time_limit(120s)
+  var rng = random.new(number)
+  _ = watch_game_in_progress(number, game => {
+    looked_at = rng.below(16)
+    var lens = Lens()
+    lens.examine(looked_at)
+    for generation, season in game.seasons {
+      at = if rng.below(2) == 0 { looked_at } else { rng.below(16) }
+      page = drawn((edit blank) => draw(edit blank, game, Place { generation, at }, lens))
+      genes = expected_hidden_genes(season.plants[at], gene => {
+        game.weather[generation].map(threat => model.hidden_gene(threat)) == gene
+          or (generation == game.seasons.size - 1 and at == looked_at)
+      })
+
+      expected = if model.is_still_to_come(season.plants, at) { "" } else { genes }
+      expect read_rows(page)[21] == expected
+
+      // No other line names a hidden variant.
+      screen = page.text()
+      for variant in all_variants.filter(variant => model.is_hidden(variant.gene)) {
+        expect screen.count(variant.title()) == expected.count(variant.title())
+      }
+    }
+  })
+}
+
+test "until the game is over, a note counts the hidden variants that were lost" {
+  (airy, deep, wiry) = (
+    Variant { gene: :flesh, rank: 1 },
+    Variant { gene: :roots, rank: 3 },
+    Variant { gene: :crown, rank: 3 },
+  )
+
+  expect loss_note([airy, deep], is_over: true) == "lost Deep, Airy"
+  expect loss_note([airy, deep], is_over: false) == "lost Airy and 1 more"
+  expect loss_note([deep], is_over: false) == "lost 1 hidden variant"
+  expect loss_note([deep, wiry], is_over: false) == "lost 2 hidden variants"
+  expect loss_note([], is_over: each(false, true)) == ""
+}
+
+// How many variants a note says were lost, by name or by number.
+fn losses_in(note: Str) -> Int {
+  all_variants.count(variant => note.contains(variant.title()))
+    + note.words().filter_map(word => word.to_int()).sum()
+}
+
+test "what the chart says of a past season during a game is still true at the end" (number: u16) {
+  set_time_limit(120s)
+  ended = watch_game_in_progress(number, _ => {})
+  var rng = random.new(number)
+  _ = watch_game_in_progress(number, game => {
+    past = game.seasons.size - 1
+    if past == 0 { return }
+    chosen = Place { generation: rng.below(past), at: rng.below(16) }
+    early = drawn((edit blank) => draw(edit blank, game, chosen, Lens()))
+    final = drawn((edit blank) => draw(edit blank, ended, chosen, Lens()))
+    expect read_rows(early, 0, notes_column)[..1 + 2 * past]
+      == read_rows(final, 0, notes_column)[..1 + 2 * past]
+
+    (details, final_details) = (read_rows(early), read_rows(final))
+    expect details[19..21] == final_details[19..21]
+    expect details[21].words().all(word => word == "?" or final_details[21].words().has(word))
+
+    (notes, final_notes) = (read_rows(early, notes_column), read_rows(final, notes_column))
+    for generation in 1..=past {
+      expect notes[2 * generation] == final_notes[2 * generation]
+      note = notes[1 + 2 * generation]
+      expect losses_in(note) == losses_in(final_notes[1 + 2 * generation])
+
+      lost = model.variants(ended.seasons[generation - 1].plants)
+        .difference(model.variants(ended.seasons[generation].plants))
+      expect all_variants.all(
+        variant => lost.has(variant.title()) or not note.contains(variant.title())
+      )
     }
   })
 }

@@ -78,6 +78,11 @@ pub fn parents(plant: Plant) -> List<Int> {
   [pair.mother, pair.father]
 }
 
+// During a game: whether the plant is undecided, and waits behind another that's undecided too.
+pub fn is_still_to_come(row: [Plant], at: Size) -> Bool {
+  row[at].fate is :waiting and row[..at].any(plant => plant.fate is :waiting)
+}
+
 pub fn is_inbred(plant: Plant) -> Bool {
   Gene.all.count(gene => ranks(plant, gene)[0] == ranks(plant, gene)[1]) >= 6
 }

@@ -72,7 +72,7 @@ pub fn show(edit app: App) {
 fn draw(edit page: Frame, app: App) {
   if app.is_reading_rules { return rules_screen.draw(edit page, app.game.packet_number) }
   match (app.chart, app.screen) {
-    (some(:family), _) => family_screen.draw(edit page, app.game, app.chosen)
+    (some(:family), _) => family_screen.draw(edit page, app.game, app.chosen, app.lens)
     (some(:variants), _) => variants_screen.draw(edit page, app.game)
     (none, :garden) => garden_screen.draw(edit page, app.game, app.lens)
     (none, :crossing(pairing)) => crossing_screen.draw(edit page, app.game, pairing, app.lens)
