@@ -42,7 +42,7 @@ pub spec fn is_revealed(gene: Gene, threat: Threat?, at: Int, lens: Lens) -> Boo
 }
 
 // A threat gives away the gene that shields from it, in every plant of that season.
-fn is_on_show(gene: Gene, season: Season) -> Bool {
+pub fn is_on_show(gene: Gene, season: Season) -> Bool {
   not gene.is_hidden() or gene.shields_from == season.threat
 }
 

@@ -6,6 +6,7 @@ import ./genes { Gene, Variant, variants_of }
 import ./history { copies }
 import ./paint { bad, muted, plain, run }
 import ./season { Season }
+import ./sight { is_on_show }
 import ./words { effect }
 
 const all_copies = 2 * packet_size
@@ -19,16 +20,30 @@ pub fn draw(edit page: Frame, game: Game) {
     page.put(1, row, gene.title, Style { ..paint.trait_style(gene.affects), bold: true })
     page.put(1, row + 1, if gene.shields_from is some(threat) { threat.name } else { "" }, muted)
     for variant in variants_of(gene) {
-      draw_variant(edit page, 12 + 17 * variant.rank, row, variant, game.seasons)
+      draw_variant(edit page, 12 + 17 * variant.rank, row, variant, game)
     }
   }
 
   paint.rule(edit page, 20)
   page.put(1, 21, "Each bar is one generation, and shows the variant's share of its gene.", muted)
+  if not game.is_over() {
+    page.put(1, 22, "A hidden variant has a ? for each season whose weather didn't show it.", muted)
+  }
 }
 
-fn draw_variant(edit page: Frame, column: Int, row: Int, variant: Variant, seasons: [Season]) {
-  counts = seasons.map(season => copies(season, variant))
+// It's none for a hidden variant, unless the game is over or that season's weather showed it in
+// some plant. So a hidden variant is never called lost during a game.
+fn known_copies(game: Game, season: Season, variant: Variant) -> Int? {
+  is_known = game.is_over()
+    or not variant.gene.is_hidden()
+    or (is_on_show(variant.gene, season) and season.has(variant))
+  if is_known { copies(season, variant) } else { none }
+}
+
+fn draw_variant(edit page: Frame, column: Int, row: Int, variant: Variant, game: Game) {
+  counts = game.seasons.map(season => known_copies(game, season, variant))
+  if counts.all(count => count is none) { return page.put(column, row, "?", muted) }
+
   left = counts[counts.size - 1]
   page.put_row(column, row, [
     run(variant.title(), if left == 0 { bad } else { plain }),
@@ -36,15 +51,21 @@ fn draw_variant(edit page: Frame, column: Int, row: Int, variant: Variant, seaso
   ])
   page.put_row(column, row + 1, [
     run(sparkline(counts), paint.trait_style(variant.gene.affects)),
-    if left == 0 { run(" lost", bad) } else { run(" {100 * left / all_copies}%") },
+    match left {
+      none => run("")
+      some(0) => run(" lost", bad)
+      some(count) => run(" {100 * count / all_copies}%")
+    },
   ])
 }
 
 // A single copy is enough for a bar, so a dot always means that the variant is gone.
-fn sparkline(counts: [Int]) -> Text {
-  counts
-    .map(count => if count == 0 { "·" } else { heights[(count - 1) * heights.size / all_copies] })
-    .join("")
+table bar(known: Int?) -> Str {
+  none        => "?"
+  some(0)     => "·"
+  some(count) => heights[(count - 1) * heights.size / all_copies]
 }
 
-expect sparkline([32, 29, 28, 8, 5, 4, 1, 0]) == "██▇▂▂▁▁·"
+fn sparkline(counts: [Int?]) -> Text { counts.map(count => bar(count)).join("") }
+
+expect sparkline([32, 29, 28, 8, 5, 4, 1, 0, none]) == "██▇▂▂▁▁·?"

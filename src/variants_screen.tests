@@ -1,4 +1,4 @@
-import ./gardeners { keep_best, play, random_game }
+import ./gardeners { keep_best, play, random_game, watch_game_in_progress }
 import ./model
 import ./pages { drawn, read_rows }
 
@@ -36,4 +36,49 @@ test "each variant has its share in every generation, and its percentage in the 
 
     expect [labels[7], labels[13], labels[19]] == ["rust", "drought", "mildew"]
   }
+}
+
+// A variant's two lines, while the game is on.
+fn expected_so_far(game: Game, gene: Gene, rank: Int) -> List<Text> {
+  var bars = "", share = ""
+  for generation, season in game.seasons {
+    count = model.copies(season.plants, gene, rank)
+    is_tested = game.weather[generation].map(threat => model.hidden_gene(threat)) == gene
+    if model.is_hidden(gene) and not (is_tested and count > 0) {
+      bars.add("?")
+      share = ""
+    } else {
+      bars.add(expected_bar(count))
+      share = if count == 0 { " lost" } else { " {(F64(count) / 32.0 * 100.0).floor()}%" }
+    }
+  }
+
+  if bars == "?".repeat(game.seasons.size) { return ["?", ""] }
+  ["{gene.variant_names[rank]} {model.effect(gene, rank)}".trim(), bars + share]
+}
+
+fn check_so_far(game: Game) {
+  page = drawn((edit blank) => draw(edit blank, game))
+  expect read_rows(page)[22].ends_with("whose weather didn't show it.")
+  for rank in 0..4 {
+    expect read_rows(page, 12 + 17 * rank, 29 + 17 * rank)[2..20]
+      == Gene.all.flat_map(gene => expected_so_far(game, gene, rank))
+  }
+}
+
+test "during a game, a hidden variant has a bar only where the weather showed it" (number: u16) {
+  _ = watch_game_in_progress(number, game => check_so_far(game))
+}
+
+test "nor is it called lost, even in a year that shows its gene" {
+  // Two parents a year lose most of their variants, and every threat comes in eight seasons.
+  ended = play(1, (game, _) => {
+    check_so_far(game)
+    if game.current().count(:spared) < 2 { :spare } else { :eat }
+  })
+
+  expect ended.seasons.any(season => {
+    season.threat is some(threat)
+      and variants_of(model.hidden_gene(threat)).any(variant => not season.has(variant))
+  })
 }
