@@ -93,9 +93,16 @@ pub fn App.has_progress_to_lose(self) -> Bool {
   }
 }
 
+// The cursor starts on the plant that the screen shows, if it shows one.
 pub fn App.open_family_chart(edit self) {
+  at = match (@screen, @game.stage()) {
+    (:crossing(pairing), _) => pairing.shown
+    (_, :choosing(up)) => up
+    else => 0
+  }
+
   @chart = :family
-  @chosen = Place { generation: @game.seasons.size - 1, at: 0 }
+  @chosen = Place { generation: @game.seasons.size - 1, at }
 }
 
 // The cursor stops at the chart's edges.

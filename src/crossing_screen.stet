@@ -30,7 +30,7 @@ pub fn draw(edit page: Frame, game: Game, pairing: Pairing, lens: Lens) {
     "Season {game.seasons.size} of {season_count}: crossing by hand",
     "Flower {spared.count(at => at <= pairing.shown)} of {spared.size}",
   )
-  page.put(1, 1, "Left and Right move along the plants that you spared.", muted)
+  page.put(1, 1, "Left and Right move along the flowers. f opens the chart.", muted)
   looks = lens.looks_left().with_noun("look", "looks")
   paint.put_right(edit page, paint.page_columns - 1, 1, "Lens: {looks} left", plain)
   paint.rule(edit page, 2)

@@ -100,8 +100,16 @@ fn screen_keys(edit app: App) {
   proved require app.question is none
 
   match app.screen {
-    :garden => garden_keys(edit app)
-    :crossing(_) => crossing_keys(edit app)
+    :garden => {
+      garden_keys(edit app)
+      if ui.is_pressed(:char('f'), help: "chart") { app.open_family_chart() }
+    }
+    :crossing(_) => {
+      crossing_keys(edit app)
+
+      // The list of keys has no room for this one, so the page itself names it.
+      if ui.is_pressed(:char('f')) { app.open_family_chart() }
+    }
     :winter => {
       help = if app.game.stage() is :returned { "return the packet" } else { "go on to spring" }
       if ui.is_pressed(:enter, help: help) { app.end_winter() }
@@ -122,10 +130,17 @@ fn chart_keys(edit app: App, page: ChartPage) {
       if ui.is_pressed(:left) { app.move_on_chart(0, -1) }
       if ui.is_pressed(:right) { app.move_on_chart(0, 1) }
     }
-    :variants => if ui.is_pressed(:enter, help: "the letter") { app.chart = none }
+    :variants => {
+      help = if app.game.is_over() { "the letter" } else { "the game" }
+      if ui.is_pressed(:enter, help: help) { app.chart = none }
+    }
   }
 
-  ending_keys(edit app)
+  if app.game.is_over() {
+    ending_keys(edit app)
+  } else if ui.is_pressed(:char('f'), help: "close") or ui.is_pressed(:escape) {
+    app.chart = none
+  }
 }
 
 fn garden_keys(edit app: App) {

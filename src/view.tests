@@ -467,7 +467,9 @@ test "no other key, paste or wait moves the game on, or opens the pages that end
     }
 
     expect (player.app.game.seasons != start.app.game.seasons) == is_move
-    expect player.app.chart is none
+    opens_chart = event is :key(:char('f'), :plain)
+      and situation is :plant_is_up | :row_is_decided | :cross_is_half_made
+    expect player.app.chart == if opens_chart { some(:family) } else { none }
     is_on_crossing_page = match situation {
       :row_is_decided => event is :key(:char('h'), :plain)
       :cross_is_half_made => event is not :key(:enter | :escape, :plain)

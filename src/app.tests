@@ -1,0 +1,131 @@
+// The family chart during a game, through the real view.
+import ./pages { read_rows }
+import ./players { Player, escape, left, right, up, with_the_four }
+
+// Season 2 of packet 91, from the four, with Bea up.
+fn with_bea_up() -> Player {
+  var player = with_the_four()
+  _ = player.press("\r\r")
+  player
+}
+
+fn Player.rows_after(edit self, keys: Str) -> List<Text> { read_rows(@frame_after(keys)) }
+
+test "f opens the chart on the plant that's up, with the seasons so far" {
+  var player = with_bea_up()
+  rows = player.rows_after("f")
+  expect rows[2] == "1 fair ✿ ✿ o o ✿ ✿ {"o ".repeat(10)}6.5 6.5 6.5 36"
+  expect rows[3] == "├─────────┘ lost Airy, Idle"
+  expect rows[4] == "2 fair {"• ".repeat(16)}6.3 6.6 8.8 34"
+  expect rows[5..19].all(row => row.is_empty())
+  expect rows[20] == "Bea, child of Amos and Ada: flavor 7, size 7, earliness 12"
+  expect rows[22].contains("• growing") and not rows[22].contains("returned")
+}
+
+test "a plant gets its details and its lines once it has come up" {
+  var player = with_bea_up()
+  garden = player.press("")
+  unseen = player.rows_after("f" + right)
+  expect unseen[3] == "lost Airy, Idle"
+  expect unseen[20..22] == ["This plant hasn't come up yet.", ""]
+  expect player.press(escape) == garden
+
+  rows = player.rows_after("sf")
+  expect rows[4].starts_with("2 fair ✿ {"• ".repeat(15)}")
+  expect rows[20] == "Basil, child of Ada and Amos: flavor 4, size 8, earliness 11"
+
+  from_ada = player.rows_after(up + left)
+  expect from_ada[20].starts_with("Ada, ") and from_ada[3] == "├─┐ lost Airy, Idle"
+}
+
+test "Enter goes to the page of variants, and then back to the game" {
+  var player = with_bea_up()
+  garden = player.press("")
+  page = player.frame_after("f\r")
+  expect read_rows(page, 63)[16..18] == ["Swift +3", "▂▅ 59%"]
+  expect read_rows(page, 63)[8..10] == ["Giant +3", "▂▃ 28%"]
+  expect read_rows(page, 29, 46)[10..12] == ["Airy +1", "▂· lost"]
+  expect read_rows(page, 12, 29)[16..18] == ["Idle", "▂· lost"]
+  expect player.press("\r") == garden
+  expect garden.contains(each("Bea, child", "12 of 24 needed", "lens (3 left)"))
+}
+
+test "Escape or f goes back from either page, and the chart opens afresh" {
+  var player = with_bea_up()
+  garden = player.press("")
+  chart = player.press("f")
+  expect player.press(up + right + each("", "\r") + each(escape, "f")) == garden
+  expect player.press("f") == chart
+}
+
+test "the chart ignores the game's keys, and waits behind the rules and the question" {
+  var player = with_bea_up()
+  page = player.press(each("f", "f\r"))
+  for key in ["e", "s", "l", "h", "n", "r"] { expect player.press(key) == page }
+  expect player.press("q").contains("Are you sure?") and player.press(each("n", escape)) == page
+  expect player.press("?").contains("dinner or a parent")
+  expect player.press(each("\r", escape)) == page
+
+  var untouched = with_bea_up()
+  expect player.press("f") == untouched.press("")
+}
+
+test "q on the chart quits after a yes, or at once if there's nothing to lose" {
+  var busy = with_bea_up(), fresh = Player(91)
+  _ = busy.press("fqy")
+  _ = fresh.press("fq")
+  expect busy.session.has_quit() and fresh.session.has_quit()
+}
+
+test "the crossing page waits behind the chart, with its mother and its crosses" {
+  var player = with_the_four()
+  _ = player.press("h")
+  _ = player.cross(0, 5)
+  _ = player.pick(1)
+  crossing = player.press(right)
+  rows = player.rows_after("f")
+  expect rows[20].starts_with("Alma, ") and rows[3..19].all(row => row.is_empty())
+  expect player.press(left + " uf") == crossing
+  expect crossing.contains(each("Alma, from", "The mother is Abe.", "1 of 4", "Ada with Amos"))
+}
+
+test "at the flowers, the chart opens on the first plant, and doesn't gather the seed" {
+  var player = with_the_four()
+  flowers = player.press("")
+  rows = player.rows_after("f")
+  expect rows[20].starts_with("Ada, ") and rows[2].count("✿") == 4 and rows[2].count("o") == 12
+  expect player.press("\r\r") == flowers and player.app.game.seasons.size == 1
+
+  winter = player.press("\r")
+  expect winter.contains("The winter after season 1") and player.press("f") == winter
+}
+
+test "the chart shows what the lens showed, until the season ends" {
+  var player = Player(91)
+  unknown = "Hidden genes: ? leaves, ? roots, ? crown"
+  expect player.rows_after("sseesf")[21] == unknown
+  expect player.rows_after("flf")[21]
+    == "Hidden genes: Tender/Bitter leaves, Deep/Shallow roots, Wiry/Soft crown"
+  expect player.rows_after(left)[21] == unknown
+
+  rows = player.rows_after("fs" + "e".repeat(10) + "\r\r" + "ssssslf" + up)
+  expect rows[20].starts_with("Amos, ") and rows[21] == unknown
+}
+
+test "f and Escape do nothing after the game" {
+  var player = Player(91)
+  page = player.press("ey".repeat(16) + each("\r", "\r\r", "\r\r\r"))
+  expect page.contains("n new packet") and player.press(each("f", escape)) == page
+}
+
+test "the garden and the crossing page name the key, and no list of keys is cut off" {
+  var player = Player(91)
+  expect player.rows_after("")[23]
+    == "e eat it s spare it to flower l lens (3 left) f chart ? rules q quit"
+  expect player.rows_after("s".repeat(16))[23]
+    == "enter gather the seed h cross by hand f chart ? rules q quit"
+  expect player.rows_after("h")[1]
+    == "Left and Right move along the flowers. f opens the chart. Lens: 3 looks left"
+  expect player.rows_after("f")[23] == "enter every variant f close ? rules q quit"
+  expect player.rows_after("\r")[23] == "enter the game f close ? rules q quit"
+}
