@@ -34,6 +34,7 @@ const sections: List<(Text, Text)> = [
       + " bees set the rest, and need one for each spared plant that you leave out. Crossing only"
       + " the best drains variety.",
   ),
+  ("Trace", "f opens the family chart, from the garden or the crossing page."),
   (
     "Endure",
     "Hidden genes shield a plant from drought, rust and mildew. It thrives with ◆◆, ails with ◆, and"

@@ -22,3 +22,7 @@ test "the page explains crossing by hand, and has room for every word" {
   expect rules.contains("Crossing only the best drains variety.")
   for (title, text) in sections { expect rules.contains("{title} {text}") }
 }
+
+test "the page names the key for the family chart" {
+  expect drawn((edit page) => draw(edit page, 4321)).text().contains("f opens the family chart")
+}
