@@ -1,6 +1,8 @@
 // The family chart during a game, through the real view.
+import random { Rng }
+import ./gardeners { pantry_first }
 import ./pages { read_rows }
-import ./players { Player, escape, left, right, up, with_the_four }
+import ./players { Player, down, escape, left, right, up, with_the_four }
 
 // Season 2 of packet 91, from the four, with Bea up.
 fn with_bea_up() -> Player {
@@ -128,4 +130,40 @@ test "the garden and the crossing page name the key, and no list of keys is cut 
     == "Left and Right move along the flowers. f opens the chart. Lens: 3 looks left"
   expect player.rows_after("f")[23] == "enter every variant f close ? rules q quit"
   expect player.rows_after("\r")[23] == "enter the game f close ? rules q quit"
+}
+
+// Opens the chart, presses keys at random on one page or both, and closes it.
+fn Player.browse(edit self, edit rng: Rng) {
+  keys: [Str] = [up, down, left, right, "e", "s", "l", "h", "n", "r", " ", "u", "y", "?f\r"]
+  pages: List<(Str, ChartPage)> = [("f", :family), ("\r", :variants)]
+  for (opener, page) in pages.first_items(1 + rng.below(2)) {
+    _ = @press(opener + List.filled_by(3, _ => keys[rng.below(keys.size)]).join(""))
+    expect @app.chart == page
+  }
+
+  _ = @press(if rng.below(2) == 0 { "f" } else { escape })
+}
+
+test "a game is the same, however often the chart is opened" (number: u16) {
+  set_time_limit(120s)
+  var curious = Player(number), direct = Player(number), rng = random.new(number)
+  crossing_keys: [Str] = [" ", " ", right, right, left, "l", "\r"]
+  while direct.app.screen is not :verdict {
+    if direct.app.screen is not :winter and direct.app.question is none and rng.below(8) == 0 {
+      curious.browse(edit rng)
+    }
+
+    key = match (direct.app.screen, direct.app.game.stage()) {
+      _ if direct.app.question is not none => "y"
+      (:garden, :choosing(at)) => if pantry_first(direct.app.game, at) is :eat { "e" } else { "s" }
+      (:garden, _) if rng.below(2) == 0 => "h"
+      (:crossing(_), _) => crossing_keys[rng.below(crossing_keys.size)]
+      else => "\r"
+    }
+
+    expect curious.press(key) == direct.press(key)
+  }
+
+  expect curious.app.game.seasons == direct.app.game.seasons
+  for _ in 0..3 { expect curious.press("\r") == direct.press("\r") }
 }

@@ -1,7 +1,7 @@
 import ./gardeners { cross_at_random, pantry_first, play, random_game, watch_crossing_game }
 import ./genes { all_variants }
 import ./model
-import ./players { Player, left, right }
+import ./players { Player, left, right, up }
 
 test "a packet's number settles the whole game" (number: PacketNumber) {
   expect play(number, pantry_first).seasons == play(number, pantry_first).seasons
@@ -127,6 +127,14 @@ test "until a threat comes, no screen depends on the shields against it" (number
     expect frames.0.runs() == frames.1.runs()
     if one.app.screen is :garden and one.app.game.can_cross() {
       for step in ["h", " ", right, " ", " ", right, right, " ", left, "\r"] {
+        expect one.frame_after(step).runs() == other.frame_after(step).runs()
+      }
+    }
+
+    if one.app.screen is :garden
+        and one.app.question is none
+        and one.app.game.stage() is :choosing(4) | :harvested {
+      for step in ["f", right, up, "\r", "\r"] {
         expect one.frame_after(step).runs() == other.frame_after(step).runs()
       }
     }

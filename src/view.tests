@@ -289,9 +289,9 @@ test "the pages that end a game look as they always have" {
   expect player.fingerprint_of_ending() == expected
 }
 
-test "so do those of a game that's lost in its second season" {
+test "so do those of a game that's lost in its second season, whether or not the chart was opened" {
   var player = with_the_four()
-  expect player.press("\r\r" + "ey".repeat(16) + "\r").contains("LOST")
+  expect player.press("\r\r" + each("ey", "ffey", "f\r\rey").repeat(16) + "\r").contains("LOST")
   expect player.fingerprint_of_ending() == 944_863_837
 }
 
