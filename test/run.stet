@@ -1,5 +1,5 @@
-// Plays a whole game in the built program, PROGRAM, on a terminal of its own, and then a season
-// with hand crosses.
+// Plays a whole game in the built program, PROGRAM, on a terminal of its own, with a look at the
+// family chart each season, and then a season with hand crosses.
 import exec
 import net
 import settings
@@ -30,6 +30,12 @@ fn main() {
   wait_for(terminal, edit screen, "Save Seed or Eat It")
   terminal.add("\r".bytes)
   for season in 1..=8 {
+    wait_for(terminal, edit screen, "Season {season} of 8")
+    terminal.add("f".bytes)
+    wait_for(terminal, edit screen, "• growing")
+    terminal.add("\r".bytes)
+    wait_for(terminal, edit screen, "Every variant, season by season")
+    terminal.add("\x1b".bytes)
     wait_for(terminal, edit screen, "Season {season} of 8")
     terminal.add("ss{"e".repeat(14)}\r".bytes)
     wait_for(terminal, edit screen, "The winter after season {season}")
