@@ -93,8 +93,15 @@ pub fn App.has_progress_to_lose(self) -> Bool {
   }
 }
 
+// The game, down to its random numbers, the looks that were spent and the player's place in it.
+pub spec fn is_same_play(one: App, other: App) -> Bool {
+  identical(one.game, other.game) and identical(one.lens, other.lens) and one.screen == other.screen
+}
+
 // The cursor starts on the plant that the screen shows, if it shows one.
 pub fn App.open_family_chart(edit self) {
+  claim is_same_play(self, old self)
+
   at = match (@screen, @game.stage()) {
     (:crossing(pairing), _) => pairing.shown
     (_, :choosing(up)) => up

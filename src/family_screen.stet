@@ -8,7 +8,7 @@ import ./history { Link, Place, family_links, lost_between }
 import ./paint { bad, blossom, caution, good, muted, plain, run, strong }
 import ./plant { Fate }
 import ./season { Season }
-import ./sight { Lens, is_known }
+import ./sight { Lens, is_known, is_plain_to_see, is_revealed }
 import ./verdict { total_score, variety }
 import ./words { average, parentage, plant_name }
 
@@ -27,7 +27,25 @@ table symbol(fate: Fate, is_over: Bool) -> (Str, Str, Style) {
   :waiting | true  => ("•", "returned", good)
 }
 
+// The chosen plant has this variant, and its own season's weather or this season's lens has
+// revealed it.
+spec fn may_show(variant: Variant, game: Game, chosen: Place, lens: Lens) -> Bool {
+  game.seasons.get(chosen.generation) is some(season)
+    and season.plants.get(chosen.at) is some(plant)
+    and plant.seed.genome.carries(variant)
+    and if chosen.generation == game.seasons.size - 1 {
+      is_revealed(variant.gene, season.threat, chosen.at, lens)
+    } else {
+      is_plain_to_see(variant.gene, season.threat)
+    }
+}
+
 pub fn draw(edit page: Frame, game: Game, chosen: Place, lens: Lens) {
+  // During a game, the chart never names a variant that's still hidden.
+  claim before Variant.title(variant) {
+    game.is_over() or is_plain_to_see(variant.gene, none) or may_show(variant, game, chosen, lens)
+  }
+
   paint.heading(edit page, "The family chart", "Packet {game.packet_number}")
   for wanted in Trait.all {
     paint.put_right(edit page, number_ends[Int(wanted)], 1, wanted.title, paint.trait_style(wanted))

@@ -119,7 +119,11 @@ pub fn Game.stage(self) -> Stage {
   if @current().next_up() is some(at) { :choosing(at) } else { :harvested }
 }
 
-pub fn Game.is_over(self) -> Bool { @stage() is :returned | :failed(_) }
+pub fn Game.is_over(self) -> Bool {
+  claim result == (@failure is not none or @seasons.size == 8 + 1)
+
+  @stage() is :returned | :failed(_)
+}
 
 // It's none as long as some choices for the plants that are left would get through this season.
 // Otherwise it's how the game ends for a gardener who keeps two parents if there are two to keep.

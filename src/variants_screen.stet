@@ -6,13 +6,29 @@ import ./genes { Gene, Variant, variants_of }
 import ./history { copies }
 import ./paint { bad, muted, plain, run }
 import ./season { Season }
-import ./sight { is_on_show }
+import ./sight { is_on_show, is_plain_to_see }
 import ./words { effect }
 
 const all_copies = 2 * packet_size
 const heights: [Str] = ["▁", "▂", "▃", "▄", "▅", "▆", "▇", "█"]
 
+// The variant is visible, or some season's weather has revealed it in a plant.
+spec fn may_show(variant: Variant, game: Game) -> Bool {
+  is_plain_to_see(variant.gene, none) or any season in game.seasons {
+    is_plain_to_see(variant.gene, season.threat) and season.has(variant)
+  }
+}
+
 pub fn draw(edit page: Frame, game: Game) {
+  // During a game, the page never names a variant that's still hidden, or says what it gives.
+  claim before Variant.title(variant) { game.is_over() or may_show(variant, game) }
+  claim before effect(variant) { game.is_over() or may_show(variant, game) }
+
+  // Nor does it count one in a season that kept it hidden.
+  claim before copies(season, variant) {
+    game.is_over() or is_plain_to_see(variant.gene, season.threat)
+  }
+
   paint.heading(edit page, "Every variant, season by season", "Packet {game.packet_number}")
   paint.rule(edit page, 1)
   for gene in Gene.all {

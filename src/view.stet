@@ -1,7 +1,7 @@
 // Which screen is shown, and what each key does there.
 import extra/term_ui as ui
 import extra/tui { Frame }
-import ./app { App, ChartPage, Question, any_packet }
+import ./app { App, ChartPage, Question, any_packet, is_same_play }
 import ./crossing_screen
 import ./family_screen
 import ./game { Game }
@@ -83,6 +83,9 @@ fn draw(edit page: Frame, app: App) {
 
 fn handle_keys(edit app: App) {
   proved require app.question is none
+
+  // During a game, no key on the chart changes anything behind it, and nor does closing it.
+  claim if old app.chart is not none and not (old app).game.is_over() { is_same_play(app, old app) }
 
   if app.is_reading_rules {
     if ui.is_pressed(:enter, help: "play") or ui.is_pressed(:escape) {
