@@ -3,8 +3,9 @@
 A gardening game for the terminal. You borrow 16 beet seeds from a seed library, and have to return
 a healthy strain eight seasons later. Plants come up one at a time, and each is either dinner or a
 parent. Spare only the best, and you'll drain the variety that dry years and blights call for. The
-bees cross the plants that you spare, and you can make up to four crosses a season by hand. At the
-end, a family chart shows what you improved and what you lost.
+bees cross the plants that you spare, and you can make up to four crosses a season by hand. A family
+chart shows what you improved and what you lost. You can open it as you play, but until the game is
+over it leaves out the hidden genes that nothing has revealed.
 
     stet build       # writes tmp/main
     tmp/main         # borrows a random packet
@@ -19,6 +20,7 @@ It needs a terminal of at least 80 by 24. A game isn't saved.
 | `h` | Open the crossing page, once every plant is decided |
 | Left, Right | On that page, move along the spared plants |
 | Space, `u` | Pick the mother and then the father, or take back the latest cross |
+| `f` | Open the family chart, from the garden or the crossing page. Like Escape, it also closes it |
 | Enter | Go on to the next screen. Like Escape, it also closes the crossing page |
 | Arrows | Trace a plant's ancestors and descendants on the family chart |
 | `n`, `r` | After a game, borrow a new packet, or retry this one |
@@ -62,6 +64,13 @@ It needs a terminal of at least 80 by 24. A game isn't saved.
   revealed it. The winter report calls `Variant.title` for no hidden variant. Other ways to give a
   gene away, such as reading the table of genes, a mark, a count, a color or the picture, are only
   tested.
+- During a game, the family chart calls `Variant.title` for a hidden variant only if the chosen
+  plant has it, and its own season's weather or this season's lens has revealed it. The page of
+  variants calls `Variant.title` or `effect` for one only if some season's weather has revealed it
+  in a plant, and `copies` only for a season that revealed its gene. Other ways are only tested.
+- During a game, opening the chart, and any key while it's open, leave the game, its random numbers,
+  the lens and the page behind the chart as they were. That `f` does nothing but open it, and that
+  the question about quitting changes nothing, are only tested.
 - The lens is used only after an `l`, on the plant that's up or that the crossing page shows, and
   forgets it when the season ends.
 
@@ -77,9 +86,12 @@ It needs a terminal of at least 80 by 24. A game isn't saved.
   finish some thin rows.
 - The garden, the winter report, the letter and both pages of the family chart. They're compared
   with a plain model (src/model.tests) in generated games.
+- When `f` opens the chart, where its cursor starts and which keys close it. That a plant that
+  hasn't come up has no details or lines, and that what the chart says of a past season is still
+  true at the end.
 - That hidden genes don't show in any other way. Two games that differ only in their shields against
-  a threat have to look the same until it comes, with no lens. The family chart shows every gene,
-  and no key opens it during a game.
+  a threat have to look the same until it comes, with no lens. That includes both pages of the
+  family chart, which show every gene only once the game is over.
 - The balance. Over 60 packets, sparing only the best three plants never makes a healthy strain, and
   a careful gardener usually makes a prized one.
 
