@@ -28,54 +28,72 @@ It needs a terminal of at least 80 by 24. A game isn't saved.
 
 ## What's proved
 
+Most of these rules say what a move does, such as eating a plant or making a cross. That a key makes
+its move just once, and does nothing else, is only tested. So are the words and figures that a
+screen prints. The rules that name a key trust the terminal library to say which was pressed.
+
+**Seeds**
+
 - Every seed that you grow after the first season gets one copy of each gene from each of two
   different plants that you spared the season before. So an eaten plant has no offspring.
-- Each hand cross gives just two hand-crossed seeds, of its mother and father, and no other seed is
-  hand-crossed. Every spared plant is a parent of at least one seed. A new season has no crosses.
-- A cross is refused just when it would be the fifth, or would leave the bees fewer seeds than there
-  are spared plants in no hand cross. The words that say why are only tested.
-- A cross is made only after Space, of the mother that's picked and the plant that's shown, and is
-  taken back only after a `u`. Which plants the keys pick and show is only tested.
-- Making a cross, having one refused and taking back the latest change nothing in the game but the
-  list of crosses, and draw no random number. That the other keys on the page leave the seeds alone
-  is only tested.
+- Every spared plant is a parent of at least one of the next season's seeds.
 - A variant that has died out never returns, and nor does one that no spared plant carries.
-- Eating a plant adds its meals to the household's food once, and sparing it adds none. The pantry
-  starts with 12, and keeps just the meals beyond the 24 that were needed, up to 12. A plant makes
-  from 1 to 8 meals. Just how many is only tested.
-- A game ends early just when a season leaves fewer than two spared plants, or is the second with
-  fewer than 24 meals.
+- Each row, and the packet that goes back, is exactly the seed that the row before it set.
 - A fair year harms no plant, and a bad one kills none that has a shield against it.
-- No later move in a game changes a plant that was eaten or spared, or that died.
+
+**Eating and sparing**
+
 - A plant is eaten only after an `e`, and spared only after an `s`, or else after a `y` to the
-  question about that choice. A choice reaches only the plant that's up. No other choice is made
-  while a question is open, and a yes closes it. This trusts the terminal library to say which key
-  was pressed. That a key does work, and that only `n` and `r` start a game afresh, are only tested.
-- Each row, and the packet that goes back, is exactly the seed that the row before it set, with none
-  dropped or doubled. The packet goes back only after eight seasons, with every plant decided.
-- The letter's verdict compares that packet with the borrowed one. It's a refusal just when the
-  packet has fewer than 20 variants, or fewer than 4 seeds shielded from some threat. Otherwise it's
-  prized at a gain of 8 points a plant, and an heirloom at 14. The words and figures on the letter,
-  and that the page of rules gives the same terms, are only tested.
+  question about that choice. No other choice is made while a question is open, and a yes closes it.
+- A choice reaches only the plant that's up. No later move changes a plant that was eaten or spared,
+  or that died.
+- Eating a plant adds its meals to the household's food once, and sparing it adds none. A plant
+  makes from 1 to 8 meals. Just how many is only tested.
+- The pantry starts with 12 meals. Each winter it keeps what's left after 24 are eaten, up to 12.
+
+**Crossing by hand**
+
+- Each hand cross gives just two hand-crossed seeds, of its mother and father, and no other seed is
+  hand-crossed. A new season has no crosses.
+- A cross is refused just when it would be the fifth, or would leave the bees fewer seeds than there
+  are spared plants in no hand cross.
+- A cross is made only after Space, and taken back only after a `u`. That it's of the two plants
+  that you picked is only tested.
+- Making a cross, having one refused and taking back the latest change nothing in the game but the
+  list of crosses, not even the luck to come.
+
+**How a game ends**
+
+- Gathering the seed loses the game just when fewer than two plants were spared, or it's the second
+  season with fewer than 24 meals. That nothing else ends a game early is only tested.
+- The packet goes back only after eight seasons, with every plant decided.
+- The library refuses that packet just when it has fewer than 20 variants, or fewer than 4 seeds
+  shielded from some threat. Otherwise it's prized if the average plant has gained 8 points on the
+  borrowed packet, and an heirloom at 14.
 - A row's variety, trait totals, shielded seeds, copies of each variant and lost variants are
-  counted correctly. Putting them on a screen is only tested.
-- The garden and the crossing page call `Variant.title` or `effect`, for a variant's name or what it
-  gives, only if the plant that's shown has it, and it's visible or the weather or the lens has
-  revealed it. The winter report calls `Variant.title` for no hidden variant. Other ways to give a
-  gene away, such as reading the table of genes, a mark, a count, a color or the picture, are only
-  tested.
-- During a game, the family chart calls `Variant.title` for a hidden variant only if the chosen
-  plant has it, and its own season's weather or this season's lens has revealed it. The page of
-  variants calls `Variant.title` or `effect` for one only if some season's weather has revealed it
-  in a plant, and `copies` only for a season that revealed its gene. Other ways are only tested.
-- During a game, opening the chart, and any key while it's open, leave the game, its random numbers,
-  the lens and the page behind the chart as they were. That `f` does nothing but open it, and that
-  the question about quitting changes nothing, are only tested.
-- The lens is used only after an `l`, on the plant that's up or that the crossing page shows, and
-  forgets it when the season ends.
+  counted correctly.
+
+**Looking**
+
+- During a game, opening the chart and using its keys leave the game, the luck to come, the lens and
+  the page behind the chart as they were. For `q` and its question, that's only tested.
+- The lens is used only after an `l`, on the plant that's up or that the crossing page shows. That
+  it has three looks, and starts afresh each season, is only tested.
+
+**Hidden genes, until the game is over**
+
+- The garden, the crossing page and the family chart name a hidden variant only if the plant that
+  you're looking at has it, and its own season's weather or this season's lens has revealed it.
+- The page of variants names a hidden variant only once the weather has revealed it in some plant,
+  and counts it only for seasons whose weather revealed its gene.
+- The winter report names no hidden variant.
+
+Those three cover a page's usual way of looking up a variant's name or count. That it gives no gene
+away by other means, such as a mark, a color or the picture, is only tested.
 
 ## What's only tested
 
+- That only `n` and `r` start a game afresh, and that the page of rules gives the library's terms.
 - That inheritance is fair, what the borrowed packet holds, which plants ail in a bad year, and how
   many of those with no shield die.
 - The order in which the bees take their mothers, and that with no hand cross a packet grows as it
