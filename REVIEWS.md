@@ -41,3 +41,43 @@ These aren't bugs, since NOTES.md or the ticket allows each one, but they could 
 
 A small one: the page of variants rounds its percentages down. 15 copies of 32 is "46%", not 47%,
 and a gene's four shares can add up to 97%.
+
+## 2027-01-07, a second review, of 753eb2f
+
+**No bug found.**
+
+### What I tried
+
+I looked where the first review didn't. The search and the statistics called the game's rules from a
+scratch program. The rest was in the built program, on a terminal of 80 by 24.
+
+- **HEIRLOOM.** A search that could see ahead reached it in 35 of packets 0 to 39. I replayed some of
+  those games by keys, and read one's last winter, its letter and both pages of its chart.
+- **Both sides of each of the library's terms,** in four whole games apiece: 19 and 20 variants, 3
+  and 4 shielded seeds, and gains of exactly 8 and 14, and a sixteenth short of each. Every letter
+  was right, and agreed with the plants' own traits on the chart.
+- **Whether the luck is fair,** in 10,000 games with hand crosses. Each copy of a gene goes on half
+  the time, whatever its neighbor does. The packets, the weather, ailing, the odds of dying, the
+  order of coming up and the bees' mothers and fathers are all as the rules say.
+- **Starting again.** `r`, from the letter and from each page of the chart, replays a game screen for
+  screen, with its looks and crosses. The number of a packet from `n` opens on the same garden.
+- **The terminal.** Ctrl-Z, `bg` and `fg` with a question open and a mother picked. SIGHUP, SIGINT,
+  SIGQUIT, closing the terminal, piped input and output, NO_COLOR, and other values of TERM.
+- **Input that resembles a key.** Clicks, the wheel, keypad codes and a terminal's replies, some with
+  `e`, `s`, `l` or `q` inside, as well as accented letters and bad UTF-8. None made a move.
+
+### For the owner to decide
+
+The first review's four questions are still open. These two aren't bugs either.
+
+1. **A gene under the lens is never marked as scarce.** In packet 91, press `l` on Ada. Her visible
+   variants have the dot for "None of your spared plants has this yet". Deep, Wiry and her other
+   hidden ones don't, though nothing has been spared. That keeps other plants' genes secret, but a
+   rare shield looks just like one that's already safe. NOTES.md gives this rule only for the
+   crossing page, and no screen does. Should those genes have a mark for "not known"?
+2. **`n` and `r` drop a finished game without asking.** One stray key on the letter or the chart
+   loses both, and after `n` the old packet's number is gone too. Should they ask?
+
+Two small ones. README.md says that `f` and Escape close the chart, but after a game they don't,
+which is as the ticket asks. And if a terminal begins a paste and never ends it (`ESC [200~` alone),
+keys are ignored, even Ctrl-C eight seconds later. A working terminal doesn't send that.
