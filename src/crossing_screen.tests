@@ -1,5 +1,5 @@
 import ./card { gene_column }
-import ./pages { read_rows, squeezed }
+import ./pages { marked, read_rows, squeezed }
 import ./players { Player, escape, left, right, with_the_four }
 
 // Positions in the first row of packet 91.
@@ -9,11 +9,6 @@ const agnes = 2
 const alf = 3
 const alma = 4
 const amos = 5
-
-fn marked(page: Frame) -> Text {
-  words = read_rows(page, gene_column)[6..15].join(" ")
-  words.words().filter_map(word => word.strip_prefix("!")).join(" ")
-}
 
 fn hidden_genes(page: Frame) -> List<Text> {
   rows = read_rows(page, gene_column)
@@ -50,10 +45,10 @@ test "the page opens on the first spared plant, and the arrows stop at the ends"
 
 test "it marks the variants that no other spared plant carries" {
   var player = with_the_four()
-  expect marked(player.frame_after("h")) == "Giant Giant"  // Ada has two copies.
-  expect marked(player.frame_after(right)) == "Steady"
-  expect marked(player.frame_after(right)) == "Spiced Sleepy"
-  expect marked(player.frame_after(right)) == "Mild Honey"
+  expect marked(player.frame_after("h"), "!") == "Giant Giant"  // Ada has two copies.
+  expect marked(player.frame_after(right), "!") == "Steady"
+  expect marked(player.frame_after(right), "!") == "Spiced Sleepy"
+  expect marked(player.frame_after(right), "!") == "Mild Honey"
 }
 
 test "l spends a leftover look on the plant that's shown" {

@@ -1,5 +1,6 @@
 // Draws a page with no terminal, and reads it back, for the screens' tests.
 import extra/tui { Frame, Style }
+import ./card { gene_column }
 import ./paint { page_columns, page_rows }
 
 pub fn drawn(draw: fn(edit Frame)) -> Frame {
@@ -24,6 +25,12 @@ pub fn read_rows(page: Frame, from: Size = 0, to: Size = page_columns) -> List<T
 
   rows.grow_to(page_rows, "")
   rows
+}
+
+// The variants on a plant's card that have this sign just before them, once for each copy.
+pub fn marked(page: Frame, sign: Str) -> Text {
+  genes = read_rows(page, gene_column)[6..15].join(" ")
+  squeezed(genes.words().filter_map(word => word.strip_prefix(sign)).join(" "))
 }
 
 pub data Cell { glyph: Char, style: Style }

@@ -1,0 +1,54 @@
+// The marks beside a plant's variants, in the garden and on the crossing page of packet 91.
+import ./pages { marked, read_rows }
+import ./players { Player, left, right, with_the_four }
+
+const unseen_line = "? You haven't seen this on another spared plant."
+
+// The two lines that explain the marks.
+fn explanations(page: Frame) -> List<Text> { read_rows(page, card_column)[15..17] }
+
+test "a variant under the lens has a ? until the lens shows it on a spared plant" {
+  var player = Player(91)
+  ada = player.frame_after("l")
+  expect marked(ada, "?") == "Tender Waxy Forked Deep Lush Wiry"
+  expect marked(ada, "•") == "Bland Bland Nutty Muddy Giant Giant Firm Firm Slow Eager Swift Brisk"
+  expect explanations(ada) == [unseen_line, "• None of your spared plants has this yet."]
+
+  amos = player.frame_after("sseesl")
+  genes = read_rows(amos, gene_column)
+  expect [genes[8], genes[11], genes[14]]
+    == ["Leaves Tender +1 ?Bitter ◆◆", "Roots Deep ◆◆ ?Shallow +1", "Crown Wiry ◆◆ ?Soft"]
+}
+
+test "a look at a plant that was then eaten makes nothing safe, and nor does an unseen spared one" {
+  var player = Player(91)
+  amos = player.frame_after(each("ssleesl", "sseesl"))
+  expect marked(amos, "?") == "Tender Bitter Deep Shallow Wiry Soft"
+}
+
+test "on the crossing page, a look takes the ? from each variant that it shows again" {
+  var player = Player(91)
+  ada = player.frame_after("lsseesls" + "e".repeat(10) + "h")
+  expect marked(ada, "?") == "Waxy Forked Lush" and marked(ada, "!") == "Giant Giant"
+  expect explanations(ada) == [unseen_line, "! No other spared plant has this."]
+
+  abe = player.frame_after(right)
+  expect marked(abe, "?") == "" and explanations(abe)[0] == ""
+  expect marked(player.frame_after("l"), "?") == "Smooth Matted"
+  expect marked(player.frame_after(left), "?") == "Waxy Lush"
+  expect marked(player.frame_after(right.repeat(3)), "?") == "Shallow"
+}
+
+test "the gene that the weather reveals keeps its own marks under the lens" {
+  var player = with_the_four()
+  dot = player.frame_after("\r\r" + ("ssss" + "e".repeat(12) + "\r\r").repeat(2) + "l")
+  expect dot.text().contains("Season 4 of 8: rust blight") and dot.text().contains("Dot, child")
+  expect read_rows(dot, gene_column)[8] == "Leaves •Waxy ◆ •Bitter ◆◆"
+  expect marked(dot, "?") == "Forked Forked Wiry Lush"
+}
+
+test "a question that leaves a ? in sight leaves its line too" {
+  var player = Player(91)
+  page = player.frame_after("e".repeat(14) + "l" + each("e", "q"))
+  expect page.text().contains("Are you sure?") and explanations(page)[0] == unseen_line
+}
