@@ -66,10 +66,20 @@ pub fn draw_genes(
     }
 
     for side, variant in season.plants[at].seed.genome.pair(gene) {
-      column = gene_column + 8 + 13 * side
       (sign, style) = mark(variant)
-      page.put(column, row, "{sign}{variant.title()}", style)
-      page.put(column + 9, row, effect(variant), muted)
+      draw_variant(edit page, gene_column + 8 + 13 * side, row, variant, sign, style)
     }
   }
+}
+
+fn draw_variant(
+  edit page: Frame,
+  column: Int,
+  row: Int,
+  variant: Variant,
+  sign: Str,
+  style: Style,
+) {
+  page.put(column, row, "{sign}{variant.title()}", style)
+  page.put(column + 9, row, effect(variant), muted)
 }

@@ -1,8 +1,7 @@
 // The marks beside a plant's variants, in the garden and on the crossing page of packet 91.
+import ./model { unseen_line }
 import ./pages { marked, read_rows }
 import ./players { Player, left, right, with_the_four }
-
-const unseen_line = "? You haven't seen this on another spared plant."
 
 // The two lines that explain the marks.
 fn explanations(page: Frame) -> List<Text> { read_rows(page, card_column)[15..17] }

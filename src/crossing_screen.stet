@@ -8,7 +8,7 @@ import ./paint { bad, blossom, caution, muted, plain, run, strong }
 import ./pairing { Pairing }
 import ./plant { Kinship, Seed, kinship }
 import ./season { Season }
-import ./sight { Lens, has_one_spared_carrier, is_revealed }
+import ./sight { Lens, has_one_spared_carrier, is_honest_sign, is_revealed }
 import ./words { cross_name, effect, listed, plant_name }
 
 // The plant at this position has the variant, and the weather or the lens has revealed it.
@@ -22,6 +22,13 @@ pub fn draw(edit page: Frame, game: Game, pairing: Pairing, lens: Lens) {
   // The page never names a variant that's still hidden, or says what it gives.
   claim before Variant.title(variant) { may_show(variant, game.current(), pairing.shown, lens) }
   claim before effect(variant) { may_show(variant, game.current(), pairing.shown, lens) }
+
+  // A variant looks safe just when the gardener has seen it on another spared plant.
+  claim before card.draw_variant(variant: variant, sign: sign) {
+    if game.current().is_spared(pairing.shown) {
+      is_honest_sign(sign, variant, game.current(), pairing.shown, lens)
+    }
+  }
 
   season = game.current()
   spared = spared_positions(season.plants)

@@ -7,7 +7,7 @@ import ./genes { Gene, Threat, Variant, all_variants }
 import ./paint { bad, bar, blossom, caution, good, muted, plain, run, soil, strong }
 import ./plant { Fate }
 import ./season { Season, meals_needed, pantry_size }
-import ./sight { Lens, Scarcity, is_revealed, known_shields, scarcity }
+import ./sight { Lens, Scarcity, is_honest_sign, is_revealed, known_shields, scarcity }
 import ./verdict { variety }
 import ./words { effect, listed, plant_name, weather_name }
 
@@ -24,6 +24,11 @@ pub fn draw(edit page: Frame, game: Game, lens: Lens) {
   // The garden never names a variant that's still hidden, or says what it gives.
   claim before Variant.title(variant) { may_show(variant, game.current(), lens) }
   claim before effect(variant) { may_show(variant, game.current(), lens) }
+
+  // A variant looks safe just when the gardener has seen it on another spared plant.
+  claim before card.draw_variant(variant: variant, sign: sign) {
+    game.stage() is :choosing(up) and is_honest_sign(sign, variant, game.current(), up, lens)
+  }
 
   draw_header(edit page, game)
   draw_row(edit page, game.current())

@@ -51,6 +51,14 @@ pub fn copies(row: [Plant], gene: Gene, rank: Int) -> Int {
   row.sum(plant => ranks(plant, gene).count(held => held == rank))
 }
 
+// The mark before a variant that only the lens has shown in the plant at this position.
+pub fn lens_mark(row: [Plant], at: Size, looked_at: [Size], gene: Gene, rank: Int) -> Str {
+  others = looked_at.filter(other => other != at and row[other].fate is :spared)
+  if others.any(other => ranks(row[other], gene).has(rank)) { "" } else { "?" }
+}
+
+pub const unseen_line = "? You haven't seen this on another spared plant."
+
 // The names of the variants that the row has.
 pub fn variants(row: [Plant]) -> Set<Text> {
   Set.of(row.flat_map(plant => {

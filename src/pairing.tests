@@ -5,7 +5,7 @@ import ./card { card_column, gene_column }
 import ./gardeners { pantry_first }
 import ./genes { Gene, Threat, Trait }
 import ./model
-import ./pages { read_rows, squeezed }
+import ./pages { marked, read_rows, squeezed }
 import ./players { Player, escape, left, right }
 import ./words { plant_name }
 
@@ -67,7 +67,14 @@ fn Expected.gene_line(self, gene: Gene, season: Season) -> Text {
 
   others = @spared.filter(at => at != @shown()).map(at => season.plants[at])
   pair = model.ranks(season.plants[@shown()], gene).map(rank => {
-    mark = if is_on_show and model.copies(others, gene, rank) == 0 { "!" } else { "" }
+    mark = if not is_on_show {
+      model.lens_mark(season.plants, @shown(), @looked_at, gene, rank)
+    } else if model.copies(others, gene, rank) == 0 {
+      "!"
+    } else {
+      ""
+    }
+
     "{mark}{gene.variant_names[rank]} {model.effect(gene, rank)}"
   })
 
@@ -92,6 +99,7 @@ fn Expected.check_card(self, page: Frame, game: Game) {
 
   genes = Gene.all.map(gene => @gene_line(gene, game.current()))
   expect read_rows(page, gene_column)[6..15] == genes
+  expect rows[15] == if marked(page, "?") == "" { "" } else { model.unseen_line }
   expect rows[16]
     == if genes.any(line => line.contains("!")) { "! No other spared plant has this." } else { "" }
 }

@@ -41,6 +41,30 @@ pub spec fn is_revealed(gene: Gene, threat: Threat?, at: Int, lens: Lens) -> Boo
   is_plain_to_see(gene, threat) or any looked_at in lens.examined { looked_at == at }
 }
 
+// Whether the gardener has been shown this variant in a spared plant, besides the one at `at`.
+spec fn is_known_to_be_spared(variant: Variant, season: Season, at: Int, lens: Lens) -> Bool {
+  any other, plant in season.plants {
+    other != at
+      and plant.fate is :spared
+      and is_revealed(variant.gene, season.threat, other, lens)
+      and plant.seed.genome.carries(variant)
+  }
+}
+
+// Whether this sign may go before a variant of the plant at this position. It has to be a blank
+// just when the variant is known to be safe. Otherwise only a gene that's plain to see may have a
+// sign other than "?", so no sign depends on a gene that's still hidden.
+pub spec fn is_honest_sign(
+  sign: Str,
+  variant: Variant,
+  season: Season,
+  at: Int,
+  lens: Lens,
+) -> Bool {
+  (sign == " ") == is_known_to_be_spared(variant, season, at, lens)
+    and (sign == " " or (sign == "?") != is_plain_to_see(variant.gene, season.threat))
+}
+
 // A threat gives away the gene that shields from it, in every plant of that season.
 pub fn is_on_show(gene: Gene, season: Season) -> Bool {
   not gene.is_hidden() or gene.shields_from == season.threat

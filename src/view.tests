@@ -3,7 +3,7 @@ import extra/tui
 import ./gardeners { keep_best, pantry_first }
 import ./genes { Gene, Threat, all_variants }
 import ./model
-import ./pages { read_cells, read_rows, squeezed }
+import ./pages { marked, read_cells, read_rows, squeezed }
 import ./players { Player, right, up, with_the_four }
 import ./season { Season }
 import ./verdict { judge }
@@ -71,10 +71,9 @@ fn expected_gene_line(gene: Gene, season: Season, at: Size, looked_at: [Size]) -
 
   pair = model.ranks(season.plants[at], gene).map(rank => {
     carriers = season.plants.filter(plant => model.ranks(plant, gene).has(rank))
-
-    // A mark tells of other plants, so the lens doesn't bring one.
-    mark = if not is_revealed(gene, season, at, [])
-        or carriers.any(plant => plant.fate is :spared) {
+    mark = if not is_revealed(gene, season, at, []) {
+      model.lens_mark(season.plants, at, looked_at, gene, rank)
+    } else if carriers.any(plant => plant.fate is :spared) {
       ""
     } else if carriers.count(plant => plant.fate is :waiting) == 1 {
       "!"
@@ -107,6 +106,7 @@ fn check_what_is_revealed(page: Frame, season: Season, looked_at: [Size]) {
 
   expect read_rows(page, 45)[6..15]
     == Gene.all.map(gene => expected_gene_line(gene, season, at, looked_at))
+  expect read_rows(page, 26)[15] == if marked(page, "?") == "" { "" } else { model.unseen_line }
   screen = page.text()
   for variant in all_variants {
     expect screen.contains(variant.title())
