@@ -26,6 +26,9 @@
     however often I open it.
 11. Whatever the chart tells me about a past season during a game is still true on the chart at the
     end.
+12. A variant on a plant's card goes unmarked only if I've been shown it on another plant that I
+    spared this season.
+13. No mark, or lack of one, gives away a gene that the weather or the lens hasn't revealed.
 
 ## Other rules that a player would notice
 
@@ -54,6 +57,9 @@
   A hidden variant that's lost isn't named as lost until the game is over.
 - A dry year or a blight reveals only the gene that shields from it, and only in that season's
   plants. Hidden genes always count toward a plant's traits and toward whether it's inbred.
+- On a card, a variant that's known only through the lens has a `?`, unless this season's lens has
+  also shown it in another spared plant. A line explains it, above the one for `•` or `!`. Those two
+  marks are only for visible genes, and the one that the season's weather reveals.
 - The game asks before the choice that makes it certain to end this season with nothing to return.
   On a last chance, that includes a choice after which the row can't both feed the household and
   leave two parents. It doesn't ask in a season that's already lost, or before a choice that only
@@ -67,8 +73,8 @@
 
 - The crossing page opens in any of the eight seasons, once every plant is decided, unless gathering
   the seed would lose the game. It always opens on the first spared plant, with no mother picked.
-- It shows one spared plant at a time: its name, parents, health, traits and known genes. It marks
-  each variant that no other spared plant carries, but only for genes on show in the whole row.
+- It shows one spared plant at a time: its name, parents, health, traits and known genes. For genes
+  on show in the whole row, a `!` marks each variant that no other spared plant carries.
 - It shares the season's three looks through the lens with the garden, and what they showed.
 - While a mother is picked, any other plant shows the traits to expect of their seed, which are the
   average of the two. It says "siblings" if they share both parents, either way round, and "half

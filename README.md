@@ -80,6 +80,14 @@ screen prints. The rules that name a key trust the terminal library to say which
 - The lens is used only after an `l`, on the plant that's up or that the crossing page shows. That
   it has three looks, and starts afresh each season, is only tested.
 
+**The marks on a plant's card**
+
+- A variant goes unmarked just when another plant that you spared this season has it, in a gene
+  that's visible, or that the weather or the lens has revealed in that plant.
+- Otherwise its mark is `?` just when only the lens has revealed it, so the mark gives away no gene
+  that's still hidden. Which of `•` and `!` the others get is only tested, and so are the lines that
+  explain the marks, and that the crossing page shows only spared plants.
+
 **Hidden genes, until the game is over**
 
 - The garden, the crossing page and the family chart name a hidden variant only if the plant that
@@ -89,7 +97,7 @@ screen prints. The rules that name a key trust the terminal library to say which
 - The winter report names no hidden variant.
 
 Those three cover a page's usual way of looking up a variant's name or count. That it gives no gene
-away by other means, such as a mark, a color or the picture, is only tested.
+away by other means, such as a color or the picture, is only tested.
 
 ## What's only tested
 

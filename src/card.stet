@@ -6,7 +6,7 @@ import ./paint { bar, caution, good, muted, run, strong }
 import ./plant { Plant }
 import ./portrait
 import ./season { Season }
-import ./sight { Lens, is_known }
+import ./sight { Lens, is_known, is_unseen_elsewhere }
 import ./verdict { total_score }
 import ./words { average, effect, parentage, plant_name }
 
@@ -49,7 +49,9 @@ fn condition(plant: Plant) -> Str {
   }
 }
 
-// `mark` gives the sign that goes before a variant, and the style for both.
+// `mark` gives the sign that goes before a variant, and the style for both. The lens's own mark is
+// the same on every page, so it's added here, and explained in row 15. Row 16 is left for the
+// others.
 pub fn draw_genes(
   edit page: Frame,
   season: Season,
@@ -57,6 +59,7 @@ pub fn draw_genes(
   lens: Lens,
   mark: fn(Variant) -> (Str, Style),
 ) {
+  var has_any_unseen = false
   for gene in Gene.all {
     row = 6 + Int(gene)
     page.put(gene_column, row, gene.title, paint.trait_style(gene.affects))
@@ -66,9 +69,15 @@ pub fn draw_genes(
     }
 
     for side, variant in season.plants[at].seed.genome.pair(gene) {
-      (sign, style) = mark(variant)
+      is_unseen = is_unseen_elsewhere(variant, season, at, lens)
+      if is_unseen { has_any_unseen = true }
+      (sign, style) = if is_unseen { ("?", caution) } else { mark(variant) }
       draw_variant(edit page, gene_column + 8 + 13 * side, row, variant, sign, style)
     }
+  }
+
+  if has_any_unseen {
+    page.put(card_column, 15, "? You haven't seen this on another spared plant.", caution)
   }
 }
 

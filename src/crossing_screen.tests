@@ -56,7 +56,7 @@ test "l spends a leftover look on the plant that's shown" {
   expect hidden_genes(player.frame_after("h" + right.repeat(3))) == unknown
   page = player.frame_after("l")
   expect hidden_genes(page)
-    == ["Leaves Tender +1 Bitter ◆◆", "Roots Deep ◆◆ Shallow +1", "Crown Wiry ◆◆ Soft"]
+    == ["Leaves ?Tender +1 ?Bitter ◆◆", "Roots ?Deep ◆◆ ?Shallow +1", "Crown ?Wiry ◆◆ ?Soft"]
   expect page.text().contains("2 looks left") and player.press("l") == page.text()
 
   page_of_ada = player.frame_after(left.repeat(3))

@@ -110,6 +110,14 @@ pub fn has_one_spared_carrier(variant: Variant, season: Season) -> Bool {
   is_on_show(variant.gene, season) and carriers(variant, season, :spared) == 1
 }
 
+// For a variant that's known in the plant at this position: whether it's known only through the
+// lens, which hasn't shown it in another spared plant.
+pub fn is_unseen_elsewhere(variant: Variant, season: Season, at: Size, lens: Lens) -> Bool {
+  not is_on_show(variant.gene, season) and not lens.examined.any(other => {
+    other != at and season.is_spared(other) and season.plants[other].seed.genome.carries(variant)
+  })
+}
+
 fn carriers(variant: Variant, season: Season, fate: Fate) -> Size {
   season.plants.count(plant => plant.fate == fate and plant.seed.genome.carries(variant))
 }
