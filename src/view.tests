@@ -4,7 +4,7 @@ import ./gardeners { keep_best, pantry_first }
 import ./genes { Gene, Threat, all_variants }
 import ./model
 import ./pages { marked, read_cells, read_rows, squeezed }
-import ./players { Player, right, up, with_the_four }
+import ./players { Player, escape, right, up, with_the_four }
 import ./season { Season }
 import ./verdict { judge }
 
@@ -235,15 +235,55 @@ test "the letter explains a game that ended early" {
   expect greedy.press("ey".repeat(16) + "\r").contains("It takes two flowering beets")
 }
 
-test "r starts the same packet again, and n another" {
+test "after a yes, r starts the same packet again, and n another" {
   var player = Player(123_456)
   _ = player.finish(keeping: 3)
   key = each("r", "n")
-  expect player.press(key).contains("Season 1 of 8")
+  expect player.press(key).contains("Are you sure?")
+  expect player.press("y").contains("Season 1 of 8")
   expect (player.app.game.packet_number == 123_456) == (key == "r")
 
   var fresh = Player(player.app.game.packet_number)
   expect player.press("") == fresh.press("")
+}
+
+// Eats the whole row and gathers the seed, which brings the letter.
+fn Player.lose(edit self) -> Text { @press("ey".repeat(16) + "\r") }
+
+// The words in the box that asks a question.
+fn question_in(screen: Str) -> Text {
+  (_, some(below_top)) = screen.cut_text("╭ Are you sure? ") else return ""
+  rows = below_top.lines().filter_map(line => line.split_text("│").get(1))
+  squeezed(rows.join(" "))
+}
+
+test "n and r ask before they drop a finished game" {
+  var player = Player(91), fresh = Player(91)
+  letter = player.lose()
+  expect question_in(player.press("n"))
+    == "This is packet 91. If you borrow a new one, this letter and chart won't be kept. y yes n no"
+  expect player.press("n") == letter
+
+  chart = player.frame_after("\r" + right)
+  expect chart.text().contains("Abe, from")
+  asked = player.press("r")
+  expect question_in(asked)
+    == "This is packet 91. If you retry it, this letter and chart won't be kept. y yes n no"
+  for key in [right, "\r", "e"] { expect player.press(key) == asked }
+  expect read_cells(player.frame_after(escape)) == read_cells(chart)
+
+  expect player.press("\r").contains("Every variant") and player.press("ry") == fresh.press("")
+  expect player.lose() == letter
+  Random.below.answer_next(4321)
+  expect player.press("ny").contains("Season 1 of 8") and player.app.game.packet_number == 4321
+}
+
+test "the question has room for the largest packet's number" {
+  var player = Player(Int.max_value())
+  _ = player.lose()
+  question = question_in(player.press(each("n", "r")))
+  expect question.starts_with("This is packet 9223372036854775807. ")
+  expect question.ends_with(" won't be kept. y yes n no")
 }
 
 test "the arrows move over the family chart, and stop at its edges" {
