@@ -46,6 +46,11 @@ pub fn show(edit app: App) {
     last ui.is_pressed(key, mods, _) returned true and mods is :plain and key == :char('u')
   }
 
+  // A game is only started afresh by a yes.
+  claim before Game.new(_) {
+    last ui.is_pressed(key, mods, _) returned true and mods is :plain and key == :char('y')
+  }
+
   ui.with_size((columns, rows) => {
     // The game's keys are off here, so that nobody eats a plant that they can't see.
     if columns < page_columns or rows <= page_rows {
@@ -86,6 +91,9 @@ fn handle_keys(edit app: App) {
 
   // During a game, no key on the chart changes anything behind it, and nor does closing it.
   claim if old app.chart is not none and not (old app).game.is_over() { is_same_play(app, old app) }
+
+  // With no question open, no key changes a finished game, or replaces it.
+  claim if (old app).game.is_over() { identical(app.game, old app.game) }
 
   if app.is_reading_rules {
     if ui.is_pressed(:enter, help: "play") or ui.is_pressed(:escape) {

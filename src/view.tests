@@ -524,6 +524,27 @@ test "no other key, paste or wait moves the game on, or opens the pages that end
   }
 }
 
+test "on every page that ends a game, only a yes to the question replaces it" {
+  set_time_limit(120s)
+  var start = Player(91)
+  _ = if each(false, true) { start.finish(keeping: 3) } else { start.lose() }
+  page = read_cells(start.frame_after(each("", "\r" + right, "\r\r")))
+  opener = each("", "n", "r")
+  asked = read_cells(start.frame_after(opener))
+  for event in all_events() {
+    var player = Player { ..Player(1), app: start.app }
+    _ = player.press("")
+    player.session.send_event(event)
+    after = read_cells(player.frame_after(""))
+
+    is_yes = opener != "" and event is :key(:char('y'), :plain)
+    expect (player.app.game.seasons != start.app.game.seasons) == is_yes
+    if opener == "" or is_yes { continue }
+    expect after == if event is :key(:char('n') | :escape, :plain) { page } else { asked }
+    expect not player.session.has_quit()
+  }
+}
+
 test "a question that's out of sight can't be answered, and comes back" {
   var player = Player(1)
   question = player.press("e".repeat(15))
