@@ -29,6 +29,7 @@
 12. A variant on a plant's card goes unmarked only if I've been shown it on another plant that I
     spared this season.
 13. No mark, or lack of one, gives away a gene that the weather or the lens hasn't revealed.
+14. A finished game is replaced only after my yes to the question about that.
 
 ## Other rules that a player would notice
 
@@ -64,6 +65,9 @@
   On a last chance, that includes a choice after which the row can't both feed the household and
   leave two parents. It doesn't ask in a season that's already lost, or before a choice that only
   makes the library's refusal certain.
+- After a game, `n` and `r` first ask, saying that the letter and chart won't be kept, and giving the
+  packet's number. `n` or Escape goes back to exactly where the player was, and no other game key
+  but `y` works behind the question.
 - The game doesn't announce that it can't be won.
 - Ctrl-C quits without asking. In a terminal that's too small, so does `q`, and no other key works.
 - Each average and each change is rounded to a tenth by itself, so the figures on a page needn't add

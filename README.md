@@ -23,7 +23,7 @@ It needs a terminal of at least 80 by 24. A game isn't saved.
 | `f` | Open the family chart, from the garden or the crossing page. Like Escape, it also closes it |
 | Enter | Go on to the next screen. Like Escape, it also closes the crossing page |
 | Arrows | Trace a plant's ancestors and descendants on the family chart |
-| `n`, `r` | After a game, borrow a new packet, or retry this one |
+| `n`, `r` | After a game, borrow a new packet, or retry this one. Each asks first |
 | `?`, `q` | Show the rules, or quit |
 
 ## What's proved
@@ -72,6 +72,8 @@ screen prints. The rules that name a key trust the terminal library to say which
   borrowed packet, and an heirloom at 14.
 - A row's variety, trait totals, shielded seeds, copies of each variant and lost variants are
   counted correctly.
+- A game is started afresh only after a `y` to the question about that. With no question open, no
+  key changes a finished game. For `q`, and for a no, that's only tested.
 
 **Looking**
 
@@ -101,7 +103,8 @@ away by other means, such as a color or the picture, is only tested.
 
 ## What's only tested
 
-- That only `n` and `r` start a game afresh, and that the page of rules gives the library's terms.
+- That only `n` and `r` ask to start afresh, and which packet a yes then starts.
+- That the page of rules gives the library's terms.
 - That inheritance is fair, what the borrowed packet holds, which plants ail in a bad year, and how
   many of those with no shield die.
 - The order in which the bees take their mothers, and that with no hand cross a packet grows as it

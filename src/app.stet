@@ -10,8 +10,11 @@ pub type Screen = garden | crossing(Pairing) | winter | verdict
 
 pub type ChartPage = family | variants
 
-// Something that the player has to confirm, since it would end the game.
-pub type Question = really_choose(Choice, Failure) | really_quit
+// What to grow in place of a finished game.
+pub type Restart = new_packet | same_packet
+
+// Something that the player has to confirm, since it would end the game, or drop a finished one.
+pub type Question = really_choose(Choice, Failure) | really_restart(Restart) | really_quit
 
 pub data App {
   game: Game,
@@ -67,6 +70,17 @@ pub fn App.confirm_choice(edit self) {
 
   some(:really_choose(choice, _)) = @question.take() else panic("no choice was asked about")
   @game.decide(choice)  // allow(slow-guard): it looks at one row, once for each key
+}
+
+// Starts the game that the player was asked about.
+pub fn App.confirm_restart(edit self) {
+  proved require @question is some(:really_restart(_))
+
+  some(:really_restart(restart)) = @question else panic("no restart was asked about")
+  self = App.new(match restart {
+    :new_packet => any_packet()
+    :same_packet => @game.packet_number
+  })
 }
 
 pub fn App.end_season(edit self) {

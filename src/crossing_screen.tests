@@ -175,7 +175,7 @@ test "the page waits behind the rules, and behind the question about quitting" {
 
 test "a game that's retried has none of the last one's crosses" {
   var player = with_the_four(), fresh = Player(91)
-  _ = player.press("h " + right + " \r\r\r" + "ey".repeat(16) + "\rr")
+  _ = player.press("h " + right + " \r\r\r" + "ey".repeat(16) + "\rry")
   expect player.app.game.seasons == fresh.app.game.seasons and player.press("") == fresh.press("")
 }
 

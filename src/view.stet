@@ -1,10 +1,10 @@
 // Which screen is shown, and what each key does there.
 import extra/term_ui as ui
 import extra/tui { Frame }
-import ./app { App, ChartPage, Question, any_packet, is_same_play }
+import ./app { App, ChartPage, Question, is_same_play }
 import ./crossing_screen
 import ./family_screen
-import ./game { Game }
+import ./game { Game, PacketNumber }
 import ./garden_screen
 import ./paint { page_columns, page_rows }
 import ./pairing { Pairing }
@@ -50,6 +50,8 @@ pub fn show(edit app: App) {
   claim before Game.new(_) {
     last ui.is_pressed(key, mods, _) returned true and mods is :plain and key == :char('y')
   }
+
+  claim never uses Game.new except [App.confirm_restart]
 
   ui.with_size((columns, rows) => {
     // The game's keys are off here, so that nobody eats a plant that they can't see.
@@ -211,15 +213,17 @@ fn is_lens_wanted(lens: Lens, at: Size) -> Bool {
 }
 
 fn ending_keys(edit app: App) {
-  if ui.is_pressed(:char('n'), help: "new packet") { app = App.new(any_packet()) }
-  if ui.is_pressed(:char('r'), help: "retry") { app = App.new(app.game.packet_number) }
+  if ui.is_pressed(:char('n'), help: "new packet") { app.question = :really_restart(:new_packet) }
+  if ui.is_pressed(:char('r'), help: "retry") { app.question = :really_restart(:same_packet) }
 }
 
-table warning(question: Question) -> Str {
-  :really_choose(_, :too_few_parents) => "It takes two plants to set seed. If you eat this one, the strain ends here."
-  :really_choose(:eat, :seed_eaten)   => "If you eat this one, you can't both feed the household and keep two plants to set seed."
-  :really_choose(:spare, :seed_eaten) => "If you spare this one, the household will go hungry again, and eat the seed."
-  :really_quit                        => "If you quit now, this garden won't be saved."
+table warning(question: Question, packet: PacketNumber) -> Text {
+  :really_choose(_, :too_few_parents) | _ => "It takes two plants to set seed. If you eat this one, the strain ends here."
+  :really_choose(:eat, :seed_eaten)   | _ => "If you eat this one, you can't both feed the household and keep two plants to set seed."
+  :really_choose(:spare, :seed_eaten) | _ => "If you spare this one, the household will go hungry again, and eat the seed."
+  :really_restart(:new_packet)        | _ => "This is packet {packet}. If you borrow a new one, this letter and chart won't be kept."
+  :really_restart(:same_packet)       | _ => "This is packet {packet}. If you retry it, this letter and chart won't be kept."
+  :really_quit                        | _ => "If you quit now, this garden won't be saved."
 }
 
 fn ask(edit app: App) {
@@ -227,10 +231,11 @@ fn ask(edit app: App) {
   ui.dialog("question", "Are you sure?", gap: 1, () => {
     // It's read in here, so that no later run of this closure can answer it again.
     question = app.question else return
-    ui.text(warning(question))
+    ui.text(warning(question, app.game.packet_number))
     if ui.is_pressed(:char('y'), help: "yes") {
       match question {
         :really_choose(_, _) => app.confirm_choice()
+        :really_restart(_) => app.confirm_restart()
         :really_quit => ui.quit()
       }
     }

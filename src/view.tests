@@ -539,9 +539,12 @@ test "on every page that ends a game, only a yes to the question replaces it" {
 
     is_yes = opener != "" and event is :key(:char('y'), :plain)
     expect (player.app.game.seasons != start.app.game.seasons) == is_yes
-    if opener == "" or is_yes { continue }
-    expect after == if event is :key(:char('n') | :escape, :plain) { page } else { asked }
-    expect not player.session.has_quit()
+    expect player.session.has_quit() == (opener == "" and event is :key(:char('q'), :plain))
+    if opener == "" {
+      expect (player.app.question is not none) == (event is :key(:char('n' | 'r'), :plain))
+    } else if not is_yes {
+      expect after == if event is :key(:char('n') | :escape, :plain) { page } else { asked }
+    }
   }
 }
 
@@ -557,11 +560,12 @@ test "a question that's out of sight can't be answered, and comes back" {
 
 test "a key that arrives along with a resize doesn't get past the question" {
   var player = Player(1)
-  question = player.press("e".repeat(15))
+  question = player.press(each("e".repeat(15), "ey".repeat(16) + "\rr"))
   player.session.resize((40, 10))
   _ = player.press("")
   player.session.resize((80, 24))
-  expect player.press(each("e", "s", "l", "?", "q")) == question
+  expect player.press(each("e", "s", "l", "?", "q", "\r")) == question
+  expect not player.session.has_quit()
 }
 
 test "a terminal of any size can be drawn on" (columns: u8, rows: u8) {

@@ -46,9 +46,12 @@ fn main() {
   wait_for(terminal, edit screen, "REFUSED")
   terminal.add("\r".bytes)
   wait_for(terminal, edit screen, "The family chart")
+  terminal.add("r".bytes)
+  wait_for(terminal, edit screen, "This is packet 1.")
+  terminal.add("y".bytes)
 
   // The fullest page there is has 16 flowers and four crosses. Escape has to arrive by itself.
-  terminal.add("r{"s".repeat(16)}h{" \x1b[C \x1b[C".repeat(5)}".bytes)
+  terminal.add("{"s".repeat(16)}h{" \x1b[C \x1b[C".repeat(5)}".bytes)
   wait_for(terminal, edit screen, "Flower 11 of 16")
   wait_for(terminal, edit screen, "8 seeds are left to the bees.")
   terminal.add("\x1b".bytes)
