@@ -1,4 +1,4 @@
-// The family chart during a game, through the real view.
+// The family chart during a game and after it, through the real view.
 import random { Rng }
 import ./gardeners { pantry_first }
 import ./pages { read_rows }
@@ -166,4 +166,57 @@ test "a game is the same, however often the chart is opened" (number: u16) {
 
   expect curious.app.game.seasons == direct.app.game.seasons
   for _ in 0..3 { expect curious.press("\r") == direct.press("\r") }
+}
+
+// Plays packet 1 to the letter, sparing the first two plants of seasons 1 to 7.
+fn after_eighth_row(keys: Str) -> Player {
+  var player = Player(1)
+  _ = player.press(("ss" + "e".repeat(14) + "\r\r").repeat(7) + keys)
+  player
+}
+
+const ended_legend = "x died ✿ spared o eaten The arrow keys choose a plant."
+
+test "after LOST, both pages say that the strain ended" {
+  var player = Player(91)
+  expect player.press("ey".repeat(16) + "\r").contains("LOST")
+  chart = player.rows_after("\r")
+  expect chart[2] == "1 fair {"o ".repeat(16)}6.5 6.5 6.5 36"
+  expect chart[3] == "The strain ended here, and 36 variants went with it."
+  expect chart[22] == ended_legend
+
+  variants = player.rows_after("\r")
+  expect variants[22] == "The strain ended in season 1, and none of these variants went on."
+  expect variants.sum(row => row.count("▂ 25%")) == 36
+}
+
+test "so do they after EATEN, but not until the seed is gathered" {
+  var player = Player(91)
+  _ = player.press("s".repeat(16) + "\r\r" + "sy".repeat(16))
+  for key in ["f", "\r"] { expect not player.press(key).contains("ended") }
+  expect player.app.chart == :variants and player.press("\r\r").contains("EATEN")
+
+  chart = player.rows_after("\r")
+  expect chart[4].starts_with("2 fair ") and chart[22] == ended_legend
+  expect chart[5] == "The strain ended here, and 36 variants went with it."
+  expect player.rows_after("\r")[22]
+    == "The strain ended in season 2, and none of these variants went on."
+}
+
+test "a strain that ends in the last season leaves room for the plant's details" {
+  var player = after_eighth_row("ey".repeat(16) + "\r")
+  chart = player.rows_after("\r")
+  expect chart[16].starts_with("8 ") and chart[22] == ended_legend
+  expect chart[17..20]
+    == ["The strain ended here, and 11 variants went with it.", "", "─".repeat(78)]
+  expect chart[20].starts_with("Hazel, child of G") and chart[20].contains(", earliness ")
+  expect chart[21].starts_with("Hidden genes: ") and chart[21].ends_with(" crown")
+}
+
+test "a packet that's refused has still gone back, so its strain didn't end" {
+  var player = after_eighth_row("ss" + "e".repeat(14) + "\r\r")
+  expect player.press("").contains("REFUSED")
+  chart = player.press("\r")
+  expect chart.contains("• returned") and not chart.contains("ended")
+  expect not player.press("\r").contains("ended")
 }
