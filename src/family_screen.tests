@@ -1,9 +1,12 @@
 import random
-import ./gardeners { keep_best, play, random_game, watch_crossing_game, watch_game_in_progress }
+import ./gardeners {
+  keep_best, neglected_game, play, random_game, watch_crossing_game, watch_game_in_progress,
+}
 import ./genes { all_variants }
 import ./model
 import ./pages { drawn, read_cells, read_rows }
 import ./plant { Plant }
+import ./season { Choice }
 
 fn chart_lines(game: Game, chosen: Place) -> List<Text> {
   var page = Frame.new((paint.page_columns, paint.page_rows))
@@ -75,7 +78,14 @@ fn check_generations(rows: [Text], game: Game) {
     expect rows[2 + 2 * generation] == "{title} {fates} {means} {model.variants(row).size}"
   }
 
-  expect rows[1 + 2 * game.seasons.size..19].all(row => row.is_empty())
+  under_last = 1 + 2 * game.seasons.size
+  has_ended = game.is_over() and game.seasons.size < 9
+  if has_ended {
+    left = model.variants(game.current().plants).size
+    expect rows[under_last] == "The strain ended here, and {left} variants went with it."
+  }
+
+  expect rows[under_last + Int(has_ended)..19].all(row => row.is_empty())
 }
 
 test "each row has its weather, and every plant's fate in that plant's place" (number: u16) {
@@ -84,7 +94,8 @@ test "each row has its weather, and every plant's fate in that plant's place" (n
     rows =
       read_rows(drawn((edit page) => draw(edit page, game, Place { generation: 0, at: 0 }, Lens())))
     expect rows[1] == "Flavor Size Earliness Variety"
-    expect rows[22].starts_with("x died ✿ spared o eaten • returned ")
+    returned = if game.seasons.size == 9 { "• returned " } else { "" }
+    expect rows[22] == "x died ✿ spared o eaten {returned}The arrow keys choose a plant."
     check_generations(rows, game)
   }
 }
@@ -249,6 +260,26 @@ test "until the game is over, a note counts the hidden variants that were lost" 
 fn losses_in(note: Str) -> Int {
   all_variants.count(variant => note.contains(variant.title()))
     + note.words().filter_map(word => word.to_int()).sum()
+}
+
+test "however a game ends, the chart counts as lost every variant that didn't go back" (
+  number: u16,
+) {
+  set_time_limit(120s)
+  game = neglected_game(number, from_season: each(1..=9), each(Choice.all))
+  page = drawn((edit blank) => draw(edit blank, game, Place { generation: 0, at: 0 }, Lens()))
+  rows = read_rows(page)
+  check_generations(rows, game)
+
+  lost = List.filled_by(8, generation => losses_in(rows[3 + 2 * generation])).sum()
+  returned = if game.seasons.get(8) is some(packet) {
+    model.variants(packet.plants).size
+  } else {
+    0
+  }
+
+  expect lost + returned == 36
+  expect page.text().lower_ascii().contains("returned") == (returned > 0)
 }
 
 test "what the chart says of a past season during a game is still true at the end" (number: u16) {

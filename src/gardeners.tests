@@ -97,6 +97,15 @@ pub fn random_game(packet_number: Int) -> Game {
   watch_random_game(packet_number, _ => {})
 }
 
+// A finished game, by a gardener who fills the pantry first, but from this season on makes the same
+// choice for every plant. Eating them all loses the strain at once, and sparing them all a year
+// later.
+pub fn neglected_game(packet_number: Int, from_season: Int, choice: Choice) -> Game {
+  play(packet_number, (game, at) => {
+    if game.seasons.size < from_season { pantry_first(game, at) } else { choice }
+  })
+}
+
 // Tries up to five hand crosses among the spared plants, at random. Some may be refused.
 pub fn cross_at_random(edit game: Game, edit rng: Rng) {
   if not game.can_cross() { return }

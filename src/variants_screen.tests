@@ -1,6 +1,7 @@
-import ./gardeners { keep_best, play, random_game, watch_game_in_progress }
+import ./gardeners { keep_best, neglected_game, play, random_game, watch_game_in_progress }
 import ./model
 import ./pages { drawn, read_rows }
+import ./season { Choice }
 
 // A bar rises by an eighth for every four of the 32 copies, or part of four.
 fn expected_bar(count: Int) -> Str {
@@ -36,6 +37,14 @@ test "each variant has its share in every generation, and its percentage in the 
 
     expect [labels[7], labels[13], labels[19]] == ["rust", "drought", "mildew"]
   }
+}
+
+test "the page says that the strain ended just when no packet went back" (number: u16) {
+  set_time_limit(120s)
+  game = neglected_game(number, from_season: each(1..=9), each(Choice.all))
+  ending = "The strain ended in season {game.seasons.size}, and none of these variants went on."
+  expect read_rows(drawn((edit page) => draw(edit page, game)))[22]
+    == if game.seasons.size < 9 { ending } else { "" }
 }
 
 // A variant's two lines, while the game is on.
