@@ -70,6 +70,9 @@
   but `y` works behind the question.
 - The game doesn't announce that it can't be won.
 - Ctrl-C quits without asking. In a terminal that's too small, so does `q`, and no other key works.
+- After LOST or EATEN, a line under the chart's last row says that the strain ended there, and that
+  the row's variety went with it. The legend has no "returned". The page of variants keeps that row's
+  bars and shares, and says in which season the strain ended, and that none of them went on.
 - Each average and each change is rounded to a tenth by itself, so the figures on a page needn't add
   up. The verdict goes by the exact gain, and always agrees with the letter's "In all".
 

@@ -114,7 +114,8 @@ away by other means, such as a color or the picture, is only tested.
 - The question before a choice that would end the game early. It's tested by trying every way to
   finish some thin rows.
 - The garden, the winter report, the letter and both pages of the family chart. They're compared
-  with a plain model (src/model.tests) in generated games.
+  with a plain model (src/model.tests) in generated games. However a game ends, the chart has to
+  count as lost every variant that didn't go back.
 - When `f` opens the chart, where its cursor starts and which keys close it. That a plant that
   hasn't come up has no details or lines, and that what the chart says of a past season is still
   true at the end.

@@ -64,9 +64,16 @@ pub fn draw(edit page: Frame, game: Game, chosen: Place, lens: Lens) {
     page.put(notes_column, row - 1, losses, bad)
   }
 
+  has_strain_ended = game.stage() is :failed(_)
+  if has_strain_ended {
+    ending = "The strain ended here, and {variety(game.current())} variants went with it."
+    page.put(tree_column, 1 + 2 * game.seasons.size, ending, bad)
+  }
+
   paint.rule(edit page, 19)
   draw_chosen(edit page, game, chosen, lens)
-  symbols = Fate.all.map(fate => symbol(fate, game.is_over()))
+  fates = Fate.all.filter(fate => not (has_strain_ended and fate is :waiting))
+  symbols = fates.map(fate => symbol(fate, game.is_over()))
   legend = symbols.map(((glyph, meaning, _)) => "{glyph} {meaning}").reversed().join("  ")
   page.put(1, 22, "{legend}    The arrow keys choose a plant.", muted)
 }

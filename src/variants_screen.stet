@@ -44,6 +44,9 @@ pub fn draw(edit page: Frame, game: Game) {
   page.put(1, 21, "Each bar is one generation, and shows the variant's share of its gene.", muted)
   if not game.is_over() {
     page.put(1, 22, "A hidden variant has a ? for each season whose weather didn't show it.", muted)
+  } else if game.stage() is :failed(_) {
+    ending = "The strain ended in season {game.seasons.size}, and none of these variants went on."
+    page.put(1, 22, ending, bad)
   }
 }
 

@@ -321,8 +321,8 @@ fn Player.fingerprint_of_ending(edit self) -> Int {
   sum
 }
 
-// These figures are from before the chart could be opened during a game.
-test "the pages that end a game look as they always have" {
+// Before you change one of these figures, compare the old pages with the new, row by row.
+test "the pages that end a game keep their looks" {
   (keeping, expected) = each((3, 187_168_620), (16, 332_188_975))
   var player = Player(91)
   _ = player.finish(keeping)
@@ -332,7 +332,7 @@ test "the pages that end a game look as they always have" {
 test "so do those of a game that's lost in its second season, whether or not the chart was opened" {
   var player = with_the_four()
   expect player.press("\r\r" + each("ey", "ffey", "f\r\rey").repeat(16) + "\r").contains("LOST")
-  expect player.fingerprint_of_ending() == 944_863_837
+  expect player.fingerprint_of_ending() == 901_826_959
 }
 
 test "a held key can't eat the last two parents" {
