@@ -52,6 +52,21 @@ test "Enter goes to the page of variants, and then back to the game" {
   expect garden.contains(each("Bea, child", "12 of 24 needed", "lens (3 left)"))
 }
 
+fn shares_in(row: Str) -> Text { row.words().filter(word => word.ends_with("%")).join(" ") }
+
+test "each share is rounded by itself, with a half going up, during a game and after it" {
+  var player = with_bea_up()
+  during = player.rows_after("f\r")
+  after = player.rows_after("\r" + "ey".repeat(16) + "\r\r\r")
+  for rows in [during, after] {
+    expect shares_in(rows[3]) == "47% 16% 22% 16%" and shares_in(rows[15]) == "13% 47% 9% 31%"
+  }
+
+  final = player.frame_after("")
+  expect read_rows(final, 46, 63)[6..8] == ["Waxy ◆", "▂▁ 13%"]
+  expect read_rows(final, 29, 46)[12..14] == ["Matted", "▂▁ 3%"]
+}
+
 test "Escape or f goes back from either page, and the chart opens afresh" {
   var player = with_bea_up()
   garden = player.press("")

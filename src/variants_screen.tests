@@ -30,7 +30,7 @@ test "each variant has its share in every generation, and its percentage in the 
 
         counts = game.seasons.map(season => model.copies(season.plants, gene, rank))
         left = counts[counts.size - 1]
-        share = if left == 0 { "lost" } else { "{(F64(left) / 32.0 * 100.0).floor()}%" }
+        share = if left == 0 { "lost" } else { "{(F64(left) / 32.0 * 100.0).round()}%" }
         expect column[row + 1] == "{counts.map(count => expected_bar(count)).join("")} {share}"
       }
     }
@@ -58,7 +58,7 @@ fn expected_so_far(game: Game, gene: Gene, rank: Int) -> List<Text> {
       share = ""
     } else {
       bars.add(expected_bar(count))
-      share = if count == 0 { " lost" } else { " {(F64(count) / 32.0 * 100.0).floor()}%" }
+      share = if count == 0 { " lost" } else { " {(F64(count) / 32.0 * 100.0).round()}%" }
     }
   }
 
