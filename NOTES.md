@@ -75,6 +75,8 @@
   bars and shares, and says in which season the strain ended, and that none of them went on.
 - Each average and each change is rounded to a tenth by itself, so the figures on a page needn't add
   up. The verdict goes by the exact gain, and always agrees with the letter's "In all".
+- Each share on the page of variants is rounded by itself to a whole percent, with a half going up,
+  so a gene's four needn't add up to 100.
 
 ### Crossing by hand
 

@@ -73,7 +73,7 @@ fn draw_variant(edit page: Frame, column: Int, row: Int, variant: Variant, game:
     match left {
       none => run("")
       some(0) => run(" lost", bad)
-      some(count) => run(" {100 * count / all_copies}%")
+      some(count) => run(" {(100.0 * F64(count) / F64(all_copies)).to_fixed(0)}%")
     },
   ])
 }

@@ -323,7 +323,7 @@ fn Player.fingerprint_of_ending(edit self) -> Int {
 
 // Before you change one of these figures, compare the old pages with the new, row by row.
 test "the pages that end a game keep their looks" {
-  (keeping, expected) = each((3, 187_168_620), (16, 332_188_975))
+  (keeping, expected) = each((3, 187_168_620), (16, 937_281_037))
   var player = Player(91)
   _ = player.finish(keeping)
   expect player.fingerprint_of_ending() == expected
@@ -332,7 +332,7 @@ test "the pages that end a game keep their looks" {
 test "so do those of a game that's lost in its second season, whether or not the chart was opened" {
   var player = with_the_four()
   expect player.press("\r\r" + each("ey", "ffey", "f\r\rey").repeat(16) + "\r").contains("LOST")
-  expect player.fingerprint_of_ending() == 901_826_959
+  expect player.fingerprint_of_ending() == 410_022_015
 }
 
 test "a held key can't eat the last two parents" {
