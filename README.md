@@ -17,10 +17,11 @@ It needs a terminal of at least 80 by 24. A game isn't saved.
 |-|-|
 | `e`, `s` | Eat the plant, or spare it to flower |
 | `l` | See its hidden genes through the lens, three times a season |
-| `h` | Open the crossing page, once every plant is decided |
+| `h` | Open the crossing page, once every plant is decided, unless gathering the seed would lose the game |
 | Left, Right | On that page, move along the spared plants |
 | Space, `u` | Pick the mother and then the father, or take back the latest cross |
-| `f` | Open the family chart, from the garden or the crossing page. Like Escape, it also closes it |
+| `f` | Open the family chart, from the garden or the crossing page |
+| `f`, Escape | Close the chart during a game. After a game they don't, and Enter leads back to the letter |
 | Enter | Go on to the next screen. Like Escape, it also closes the crossing page |
 | Arrows | Trace a plant's ancestors and descendants on the family chart |
 | `n`, `r` | After a game, borrow a new packet, or retry this one. Each asks first |
