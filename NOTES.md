@@ -2,11 +2,7 @@
 
 ## Open questions about the spec
 
-- The ticket asks for "the chart that I get at the end" during a game, but that chart shows every
-  hidden gene, against rule 7. The rule is kept, so until the game is over the chart leaves out what
-  hasn't been revealed. Is that what you want, or should opening the chart reveal them?
-- The lens forgets its looks when a season ends, so the chart doesn't show them for past seasons.
-  Should it remember them?
+None.
 
 ## What must always hold
 
@@ -69,7 +65,9 @@
   packet's number. `n` or Escape goes back to exactly where the player was, and no other game key
   but `y` works behind the question.
 - The game doesn't announce that it can't be won.
+- Enter at the flowers gathers the seed without asking, and `q` after a game quits without asking.
 - Ctrl-C quits without asking. In a terminal that's too small, so does `q`, and no other key works.
+- While the terminal has begun a paste and not ended it, no key works, not even Ctrl-C.
 - After LOST or EATEN, a line under the chart's last row says that the strain ended there, and that
   the row's variety went with it. The legend has no "returned". The page of variants keeps that row's
   bars and shares, and says in which season the strain ended, and that none of them went on.
@@ -109,7 +107,7 @@
   label and no line, and is never lit as family. It counts in its row's figures. A plant that died
   has its details and lines from the start of its season.
 - A plant's details show the hidden gene that its own season's weather revealed, and all three if
-  it has been under the lens this season. Any other is a "?".
+  it has been under the lens this season. Any other is a "?", even if a past season's lens showed it.
 - The note above a row counts the hidden variants that were lost, and names only visible ones.
 - On the page of variants, a hidden variant has a bar only for a season whose weather showed it in
   some plant, and a "?" for any other. It has a name once it has a bar, and a percentage only if it
