@@ -1,5 +1,5 @@
 // Plays a whole game in the built program, PROGRAM, on a terminal of its own, with a look at the
-// family chart each season, and then a season with hand crosses.
+// family chart each season, then one that's lost at once, and then a season with hand crosses.
 import exec
 import net
 import settings
@@ -48,7 +48,13 @@ fn main() {
   wait_for(terminal, edit screen, "The family chart")
   terminal.add("r".bytes)
   wait_for(terminal, edit screen, "This is packet 1.")
-  terminal.add("y".bytes)
+  terminal.add("yl".bytes)
+  wait_for(terminal, edit screen, "? You haven't seen this on another spared plant.")
+  terminal.add("{"ey".repeat(16)}\r\r".bytes)
+  wait_for(terminal, edit screen, "The strain ended here, and 36 variants went with it.")
+  terminal.add("\r".bytes)
+  wait_for(terminal, edit screen, "ended in season 1, and none of these variants went on.")
+  terminal.add("ry".bytes)
 
   // The fullest page there is has 16 flowers and four crosses. Escape has to arrive by itself.
   terminal.add("{"s".repeat(16)}h{" \x1b[C \x1b[C".repeat(5)}".bytes)
