@@ -73,8 +73,9 @@ screen prints. The rules that name a key trust the terminal library to say which
   borrowed packet, and an heirloom at 14.
 - A row's variety, trait totals, shielded seeds, copies of each variant and lost variants are
   counted correctly.
-- A game is started afresh only after a `y` to the question about that. With no question open, no
-  key changes a finished game. For `q`, and for a no, that's only tested.
+- A game is started afresh only after a `y` to the question about that. The keys of the letter and
+  the chart never change a finished game. For `q`, that's only tested, and so is that a no puts you
+  back where you were.
 
 **Looking**
 
