@@ -1,9 +1,5 @@
 # Notes
 
-## Open questions about the spec
-
-None.
-
 ## What must always hold
 
 1. Every seed gets one copy of each gene from each of two different plants that I spared last season.
@@ -12,20 +8,18 @@ None.
 4. A choice to eat or spare is final, and only my own key makes it.
 5. The library judges the packet that I really grew, after eight seasons, by the terms it gave me.
 6. The family chart tells the truth about what I improved and what I lost.
-7. A hidden gene stays hidden until something in the game reveals it, on the crossing page and the
-   family chart too.
+7. A hidden gene stays hidden until the weather or the lens reveals it, or the game is over. No page
+   gives it away, not even by a mark or the lack of one.
 8. Each hand cross gives two seeds of just the mother and father that I picked, and every spared
    plant is a parent of at least one seed.
-9. Trying things costs nothing and gains nothing: the same packet, choices and final list of crosses
-   give the same seeds, whatever I looked at or took back.
-10. Looking at the chart changes nothing: the same packet, choices and crosses give the same game,
-    however often I open it.
-11. Whatever the chart tells me about a past season during a game is still true on the chart at the
+9. Looking and trying things cost nothing and gain nothing: the same packet, choices and final
+   crosses give the same game, whatever I looked at or took back, and however often I opened the
+   chart.
+10. Whatever the chart tells me about a past season during a game is still true on the chart at the
     end.
-12. A variant on a plant's card goes unmarked only if I've been shown it on another plant that I
+11. A variant on a plant's card goes unmarked only if I've been shown it on another plant that I
     spared this season.
-13. No mark, or lack of one, gives away a gene that the weather or the lens hasn't revealed.
-14. A finished game is replaced only after my yes to the question about that.
+12. A finished game is replaced only after my yes to the question about that.
 
 ## Other rules that a player would notice
 
@@ -51,12 +45,15 @@ None.
   strain is prized if its average plant has gained 8 points over the three traits, and an heirloom
   at 14.
 - The count of variants includes the hidden ones, and a season's count includes plants that died.
-  A hidden variant that's lost isn't named as lost until the game is over.
+  Until the game is over, the winter report and the note above a row of the chart count the hidden
+  variants that were lost, and name only visible ones.
 - A dry year or a blight reveals only the gene that shields from it, and only in that season's
   plants. Hidden genes always count toward a plant's traits and toward whether it's inbred.
 - On a card, a variant that's known only through the lens has a `?`, unless this season's lens has
   also shown it in another spared plant. A line explains it, above the one for `•` or `!`. Those two
-  marks are only for visible genes, and the one that the season's weather reveals.
+  marks are for a variant that no other spared plant has, in a visible gene or the one that the
+  season's weather reveals. In the garden it's `•` if another undecided plant has the variant, and
+  otherwise `!`. On the crossing page it's always `!`.
 - The game asks before the choice that makes it certain to end this season with nothing to return.
   On a last chance, that includes a choice after which the row can't both feed the household and
   leave two parents. It doesn't ask in a season that's already lost, or before a choice that only
@@ -64,24 +61,20 @@ None.
 - After a game, `n` and `r` first ask, saying that the letter and chart won't be kept, and giving the
   packet's number. `n` or Escape goes back to exactly where the player was, and no other game key
   but `y` works behind the question.
-- The game doesn't announce that it can't be won.
-- Enter at the flowers gathers the seed without asking, and `q` after a game quits without asking.
-- Ctrl-C quits without asking. In a terminal that's too small, so does `q`, and no other key works.
-- While the terminal has begun a paste and not ended it, no key works, not even Ctrl-C.
+- `q` asks first from a game's first choice until its letter. In a terminal that's too small, only
+  `q` and Ctrl-C work, and neither asks.
 - After LOST or EATEN, a line under the chart's last row says that the strain ended there, and that
   the row's variety went with it. The legend has no "returned". The page of variants keeps that row's
   bars and shares, and says in which season the strain ended, and that none of them went on.
-- Each average and each change is rounded to a tenth by itself, so the figures on a page needn't add
-  up. The verdict goes by the exact gain, and always agrees with the letter's "In all".
-- Each share on the page of variants is rounded by itself to a whole percent, with a half going up,
-  so a gene's four needn't add up to 100.
+- Each figure is rounded by itself, so those on a page needn't add up. Averages and changes go to a
+  tenth, and shares to a whole percent, with a half going up. The verdict goes by the exact gain,
+  and always agrees with the letter's "In all".
 
 ### Crossing by hand
 
 - The crossing page opens in any of the eight seasons, once every plant is decided, unless gathering
   the seed would lose the game. It always opens on the first spared plant, with no mother picked.
-- It shows one spared plant at a time: its name, parents, health, traits and known genes. For genes
-  on show in the whole row, a `!` marks each variant that no other spared plant carries.
+- It shows one spared plant at a time: its name, parents, health, traits and known genes.
 - It shares the season's three looks through the lens with the garden, and what they showed.
 - While a mother is picked, any other plant shows the traits to expect of their seed, which are the
   average of the two. It says "siblings" if they share both parents, either way round, and "half
@@ -108,7 +101,6 @@ None.
   has its details and lines from the start of its season.
 - A plant's details show the hidden gene that its own season's weather revealed, and all three if
   it has been under the lens this season. Any other is a "?", even if a past season's lens showed it.
-- The note above a row counts the hidden variants that were lost, and names only visible ones.
 - On the page of variants, a hidden variant has a bar only for a season whose weather showed it in
   some plant, and a "?" for any other. It has a name once it has a bar, and a percentage only if it
   has a bar this season.
