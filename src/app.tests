@@ -2,7 +2,7 @@
 import random { Rng }
 import ./gardeners { pantry_first }
 import ./pages { read_rows }
-import ./players { Player, down, escape, left, right, up, with_the_four }
+import ./players { Player, down, escape, left, right, up, with_dot_up, with_the_four }
 
 // Season 2 of packet 91, from the four, with Bea up.
 fn with_bea_up() -> Player {
@@ -127,6 +127,27 @@ test "the chart shows what the lens showed, until the season ends" {
 
   rows = player.rows_after("fs" + "e".repeat(10) + "\r\r" + "ssssslf" + up)
   expect rows[20].starts_with("Amos, ") and rows[21] == unknown
+}
+
+test "a look at a plant doesn't reveal the one above it on the chart" {
+  var player = with_dot_up()
+  dot = player.rows_after("lssss" + "e".repeat(12) + "hf")
+  expect dot[20].starts_with("Dot, ")
+  expect dot[21] == "Hidden genes: Waxy/Bitter leaves, Forked/Forked roots, Wiry/Lush crown"
+  clara = player.rows_after(up)
+  expect clara[20].starts_with("Clara, ")
+    and clara[21] == "Hidden genes: ? leaves, ? roots, ? crown"
+}
+
+test "after a game, the arrows work only on the chart's first page, and it opens afresh" {
+  var player = with_bea_up()
+  letter = player.press("ey".repeat(16) + "\r")
+  expect player.rows_after("\r" + right + up)[20].starts_with("Abe, ")
+  variants = player.press("\r")
+  chosen = player.app.chosen
+  expect player.press(each(up, down, left, right)) == variants and player.app.chosen == chosen
+  expect player.press("\r") == letter
+  expect player.rows_after("\r")[20].starts_with("Bea, ")
 }
 
 test "f and Escape do nothing after the game" {

@@ -1,7 +1,7 @@
 // The marks beside a plant's variants, in the garden and on the crossing page of packet 91.
 import ./model { unseen_line }
-import ./pages { marked, read_rows }
-import ./players { Player, left, right, with_the_four }
+import ./pages { marked, read_rows, styles_of }
+import ./players { Player, left, right, with_dot_up, with_the_four }
 
 // The two lines that explain the marks.
 fn explanations(page: Frame) -> List<Text> { read_rows(page, card_column)[15..17] }
@@ -39,11 +39,44 @@ test "on the crossing page, a look takes the ? from each variant that it shows a
 }
 
 test "the gene that the weather reveals keeps its own marks under the lens" {
-  var player = with_the_four()
-  dot = player.frame_after("\r\r" + ("ssss" + "e".repeat(12) + "\r\r").repeat(2) + "l")
+  var player = with_dot_up()
+  dot = player.frame_after("l")
   expect dot.text().contains("Season 4 of 8: rust blight") and dot.text().contains("Dot, child")
   expect read_rows(dot, gene_column)[8] == "Leaves •Waxy ◆ •Bitter ◆◆"
   expect marked(dot, "?") == "Forked Forked Wiry Lush"
+}
+
+test "on the crossing page, the gene that the weather reveals is unmarked if it's on another plant" {
+  var player = with_dot_up()
+  dot = player.frame_after("lssss" + "e".repeat(12) + "h")
+  expect read_rows(dot, gene_column)[8] == "Leaves Waxy ◆ Bitter ◆◆"
+  expect marked(dot, "?") == "Forked Forked Wiry Lush"
+  expect explanations(dot) == [unseen_line, ""]
+}
+
+test "in the garden, a ! is red, and its line takes the place of the one for •" {
+  var player = Player(91)
+  astrid = player.frame_after("e".repeat(12) + "l")
+  expect astrid.text().contains("Astrid, from") and marked(astrid, "!") == "Swift"
+  expect marked(astrid, "•").words().count() == 11 and marked(astrid, "?").words().count() == 6
+  expect styles_of(astrid, "!Swift") == [Style { color: :red, bold: true }]
+  expect styles_of(astrid, each("•", "? You")) == [Style { color: :yellow }]
+  for name in marked(astrid, "?").words() {
+    expect styles_of(astrid, "?{name}") == [Style { color: :yellow }]
+  }
+
+  warning = "! Eat it and you lose Swift for good."
+  expect explanations(astrid) == [unseen_line, warning]
+  expect styles_of(astrid, warning) == [Style { color: :red }]
+}
+
+test "on the crossing page, a ! is yellow, and a gene that's unknown is dim" {
+  var player = with_the_four()
+  ada = player.frame_after("h")
+  expect marked(ada, "!") == "Giant Giant"
+  expect styles_of(ada, "!Giant") == [Style { color: :yellow, bold: true }]
+  expect styles_of(ada, "! No other spared plant has this.") == [Style { color: :yellow }]
+  expect styles_of(ada, "? may shield from rust") == [Style { dim: true }]
 }
 
 test "a question that leaves a ? in sight leaves its line too" {

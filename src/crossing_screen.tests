@@ -101,6 +101,21 @@ test "Space picks the mother, and then lets her go or makes the cross" {
   expect player.press("uu") == opened
 }
 
+test "the crossing page's list of keys offers just what can be done next" {
+  var player = with_the_four()
+  steps: List<(Str, Str)> = [
+    ("h", "space pick mother l lens (3 left)"),
+    (" ", "space let her go l lens (3 left)"),
+    (right, "space pick father l lens (3 left)"),
+    (" ", "space pick mother u take back l lens (3 left)"),
+    ("l", "space pick mother u take back"),
+  ]
+
+  for (key, offered) in steps {
+    expect read_rows(player.frame_after(key))[23] == "{offered} enter done ? rules q quit"
+  }
+}
+
 test "a cross that's taken back leaves the packet as it would have been" {
   var player = with_the_four(), direct = with_the_four()
   _ = player.press("h")

@@ -41,3 +41,18 @@ pub fn read_cells(page: Frame) -> List<List<Cell>> {
     row.flat_map(run => run.text.char_list().map(glyph => Cell { glyph, style: run.style }))
   })
 }
+
+// The styles that this text is written in, wherever it is on the page, with each listed once.
+pub fn styles_of(page: Frame, text: Str) -> List<Style> {
+  wanted = text.char_list()
+  var styles = List<Style>()
+  for row in read_cells(page) {
+    for start in 0..row.size {
+      cells = row[start..].first_items(wanted.size)
+      if cells.map(cell => cell.glyph) != wanted { continue }
+      for cell in cells { styles.push_unique(cell.style) }
+    }
+  }
+
+  styles
+}

@@ -32,6 +32,14 @@ pub fn with_the_four() -> Player {
   player
 }
 
+// Season 4 of packet 91, which has rust, with Dot up. After the four, the first four plants of each
+// row were spared.
+pub fn with_dot_up() -> Player {
+  var player = with_the_four()
+  _ = player.press("\r\r" + ("ssss" + "e".repeat(12) + "\r\r").repeat(2))
+  player
+}
+
 // On the crossing page, presses Space on the spared plant at this position in the row.
 pub fn Player.pick(edit self, at: Size) -> Text {
   spared_before = @app.game.current().plants[..at].count(plant => plant.fate is :spared)

@@ -3,7 +3,7 @@ import extra/tui
 import ./gardeners { keep_best, pantry_first }
 import ./genes { Gene, Threat, all_variants }
 import ./model
-import ./pages { marked, read_cells, read_rows, squeezed }
+import ./pages { Cell, marked, read_cells, read_rows, squeezed }
 import ./players { Player, escape, right, up, with_the_four }
 import ./season { Season }
 import ./verdict { judge }
@@ -38,6 +38,15 @@ test "a terminal that's too small says so, and takes no choices" {
   expect player.press("es").contains("needs 80 columns and 24 rows")
   player.session.resize((121, 41))
   expect player.press("").contains("0 spared. 16 still in the ground")
+}
+
+test "a larger terminal has the same page in its middle" {
+  var small = Player(91), large = Player(91, (100, 30))
+  margin = List.filled(10, Cell { glyph: ' ', style: tui.Style {} })
+  moved =
+    read_cells(small.frame_after("")).map(row => if row.is_empty() { row } else { margin + row })
+  blank_rows = List.filled(3, List<Cell>())
+  expect read_cells(large.frame_after("")) == blank_rows + moved + blank_rows
 }
 
 fn shows_a_hidden_variant(screen: Str) -> Bool {
@@ -276,6 +285,19 @@ test "n and r ask before they drop a finished game" {
   expect player.lose() == letter
   Random.below.answer_next(4321)
   expect player.press("ny").contains("Season 1 of 8") and player.app.game.packet_number == 4321
+}
+
+test "n and r do nothing behind the rules, and a retry forgets what the lens showed" {
+  var player = Player(91)
+  _ = player.press("lelele")
+  letter = player.lose()
+  rules = player.press("?")
+  expect rules.contains("dinner or a parent") and player.press(each("n", "r")) == rules
+  expect player.press("\r") == letter
+
+  garden = player.press("ry")
+  expect garden.contains("Ada, from") and garden.count("? may shield") == 3
+  expect garden.contains("lens (3 left)")
 }
 
 test "the question has room for the largest packet's number" {
