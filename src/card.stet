@@ -2,18 +2,19 @@
 import extra/tui { Frame, Style }
 import ./game { Game }
 import ./genes { Gene, Trait, Variant, max_score }
+import ./marks { Legend, mark_of }
 import ./paint { bar, caution, good, muted, run, strong }
 import ./plant { Plant }
 import ./portrait
 import ./season { Season }
-import ./sight { Lens, is_known, is_unseen_elsewhere }
+import ./sight { Lens, is_known }
 import ./verdict { total_score }
 import ./words { average, effect, parentage, plant_name }
 
 pub const card_column = 26
 pub const gene_column = 45
 
-pub fn draw(edit page: Frame, game: Game, at: Size) {
+pub fn draw(edit page: Frame, game: Game, at: Size, lens: Lens) {
   generation = game.seasons.size - 1
   season = game.current()
   plant = season.plants[at]
@@ -38,6 +39,8 @@ pub fn draw(edit page: Frame, game: Game, at: Size) {
     page.put_row(card_column, row + 1, bar(score, max_score, style))
     page.put(card_column, row + 2, "average {average(total_score(season, wanted))}", muted)
   }
+
+  draw_genes(edit page, season, at, lens)
 }
 
 fn condition(plant: Plant) -> Str {
@@ -49,17 +52,9 @@ fn condition(plant: Plant) -> Str {
   }
 }
 
-// `mark` gives the sign that goes before a variant, and the style for both. The lens's own mark is
-// the same on every page, so it's added here, and explained in row 15. Row 16 is left for the
-// others.
-pub fn draw_genes(
-  edit page: Frame,
-  season: Season,
-  at: Size,
-  lens: Lens,
-  mark: fn(Variant) -> (Str, Style),
-) {
-  var has_any_unseen = false
+// The genes with their marks, and under them the lines that explain the marks.
+fn draw_genes(edit page: Frame, season: Season, at: Size, lens: Lens) {
+  var legend = Legend()
   for gene in Gene.all {
     row = 6 + Int(gene)
     page.put(gene_column, row, gene.title, paint.trait_style(gene.affects))
@@ -69,16 +64,14 @@ pub fn draw_genes(
     }
 
     for side, variant in season.plants[at].seed.genome.pair(gene) {
-      is_unseen = is_unseen_elsewhere(variant, season, at, lens)
-      if is_unseen { has_any_unseen = true }
-      (sign, style) = if is_unseen { ("?", caution) } else { mark(variant) }
-      draw_variant(edit page, gene_column + 8 + 13 * side, row, variant, sign, style)
+      mark = mark_of(variant, season, at, lens)
+      draw_variant(edit page, gene_column + 8 + 13 * side, row, variant, mark.sign, mark.style)
+      legend.add(variant, mark)
     }
   }
 
-  if has_any_unseen {
-    page.put(card_column, 15, "? You haven't seen this on another spared plant.", caution)
-  }
+  if legend.upper_line() is some(line) { page.put_row(card_column, 15, [line]) }
+  if legend.lower_line() is some(line) { page.put_row(card_column, 16, [line]) }
 }
 
 fn draw_variant(

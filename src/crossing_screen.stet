@@ -1,14 +1,14 @@
 // The page on which the gardener looks over the spared plants, and crosses them by hand.
-import extra/tui { Frame, Style }
+import extra/tui { Frame }
 import ./breeding { Refusal, max_crosses, seeds_left_to_bees, spared_positions }
 import ./card { card_column }
 import ./game { Game, season_count }
-import ./genes { Gene, Trait, Variant }
+import ./genes { Trait, Variant }
 import ./paint { bad, blossom, caution, muted, plain, run, strong }
 import ./pairing { Pairing }
 import ./plant { Kinship, Seed, kinship }
 import ./season { Season }
-import ./sight { Lens, has_one_spared_carrier, is_honest_sign, is_revealed }
+import ./sight { Lens, is_honest_sign, is_revealed }
 import ./words { cross_name, effect, listed, plant_name }
 
 // The plant at this position has the variant, and the weather or the lens has revealed it.
@@ -30,8 +30,7 @@ pub fn draw(edit page: Frame, game: Game, pairing: Pairing, lens: Lens) {
     }
   }
 
-  season = game.current()
-  spared = spared_positions(season.plants)
+  spared = spared_positions(game.current().plants)
   paint.heading(
     edit page,
     "Season {game.seasons.size} of {season_count}: crossing by hand",
@@ -41,29 +40,10 @@ pub fn draw(edit page: Frame, game: Game, pairing: Pairing, lens: Lens) {
   looks = lens.looks_left().with_noun("look", "looks")
   paint.put_right(edit page, paint.page_columns - 1, 1, "Lens: {looks} left", plain)
   paint.rule(edit page, 2)
-  card.draw(edit page, game, pairing.shown)
-  draw_genes(edit page, season, pairing.shown, lens)
+  card.draw(edit page, game, pairing.shown, lens)
   paint.rule(edit page, 17)
   draw_crosses(edit page, game)
   draw_pairing(edit page, game, pairing)
-}
-
-table mark(is_only_carrier: Bool) -> (Str, Style) {
-  true  => ("!", Style { ..caution, bold: true })
-  false => (" ", plain)
-}
-
-fn draw_genes(edit page: Frame, season: Season, at: Size, lens: Lens) {
-  card.draw_genes(edit page, season, at, lens, variant => {
-    mark(has_one_spared_carrier(variant, season))
-  })
-
-  genome = season.plants[at].seed.genome
-  if Gene.all.any(
-    gene => genome.pair(gene).any(variant => has_one_spared_carrier(variant, season))
-  ) {
-    page.put(card_column, 16, "! No other spared plant has this.", caution)
-  }
 }
 
 fn draw_crosses(edit page: Frame, game: Game) {

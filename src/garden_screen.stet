@@ -1,15 +1,15 @@
 // The main screen: the plant that's up, the row that it stands in and the household's food.
 import extra/tui { Frame, Style }
 import ./breeding { min_parents }
-import ./card { card_column }
+import ./card
 import ./game { Game, season_count }
-import ./genes { Gene, Threat, Variant, all_variants }
+import ./genes { Threat, Variant, all_variants }
 import ./paint { bad, bar, blossom, caution, good, muted, plain, run, soil, strong }
 import ./plant { Fate }
 import ./season { Season, meals_needed, pantry_size }
-import ./sight { Lens, Scarcity, is_honest_sign, is_revealed, known_shields, scarcity }
+import ./sight { Lens, is_honest_sign, is_revealed, known_shields }
 import ./verdict { variety }
-import ./words { effect, listed, plant_name, weather_name }
+import ./words { effect, plant_name, weather_name }
 
 const plot_width = 5
 
@@ -33,10 +33,7 @@ pub fn draw(edit page: Frame, game: Game, lens: Lens) {
   draw_header(edit page, game)
   draw_row(edit page, game.current())
   if game.stage() is :choosing(at) {
-    season = game.current()
-    card.draw(edit page, game, at)
-    card.draw_genes(edit page, season, at, lens, variant => mark(scarcity(variant, season)))
-    draw_warning(edit page, season, at)
+    card.draw(edit page, game, at, lens)
   } else {
     draw_flowering(edit page, game.current(), game.seasons.size - 1)
   }
@@ -65,31 +62,6 @@ fn draw_header(edit page: Frame, game: Game) {
   forecast = if game.weather.get(number) is some(next) { weather_name(next) } else { "the library" }
   paint.put_right(edit page, paint.page_columns - 1, 1, "Next: {forecast}", plain)
   paint.rule(edit page, 2)
-}
-
-table mark(scarce: Scarcity?) -> (Str, Style) {
-  none                  => (" ", plain)
-  some(:not_yet_spared) => ("•", caution)
-  some(:last_carrier)   => ("!", Style { ..bad, bold: true })
-}
-
-// Says what the marks beside the genes mean for the plant that's up.
-fn draw_warning(edit page: Frame, season: Season, at: Size) {
-  var last_of = List<Text>(), has_any_unspared = false
-  for gene in Gene.all {
-    for variant in season.plants[at].seed.genome.pair(gene) {
-      scarce = scarcity(variant, season)
-      if scarce == :last_carrier { last_of.push_unique(variant.title()) }
-      if scarce == :not_yet_spared { has_any_unspared = true }
-    }
-  }
-
-  if not last_of.is_empty() {
-    names = if last_of.size > 2 { "{last_of.size} variants" } else { listed(last_of) }
-    page.put(card_column, 16, "! Eat it and you lose {names} for good.", bad)
-  } else if has_any_unspared {
-    page.put(card_column, 16, "• None of your spared plants has this yet.", caution)
-  }
 }
 
 // The top and the bottom of a plot.

@@ -1,6 +1,6 @@
-import ./card { gene_column }
+import ./card { card_column, gene_column }
 import ./gardeners { watch_random_game }
-import ./genes { Trait }
+import ./genes { Gene, Trait }
 import ./model
 import ./pages { drawn, read_rows }
 import ./plant { Plant }

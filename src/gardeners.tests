@@ -1,10 +1,11 @@
-// Gardeners who play whole games, for the other tests.
+// Gardeners who play whole games, and a row to try single moves on, for the other tests.
 import random { Rng }
 import ./game { Game }
-import ./genes { Gene, Trait, all_variants }
-import ./plant { Parents }
-import ./season { Choice, meals_needed }
-import ./sight { scarcity }
+import ./genes { Gene, Genome, Threat, Trait, all_variants }
+import ./marks { mark_of }
+import ./plant { Parents, Seed }
+import ./season { Choice, Season, meals_needed }
+import ./sight { Lens }
 import ./verdict { total_score }
 
 // Plays until the game is over. `choose` is given the position of the plant that's up.
@@ -62,7 +63,7 @@ pub fn careful(game: Game, at: Size) -> Choice {
 
   looks = Trait.all.sum(wanted => genome.score(wanted) - total_score(season, wanted) / 16)
   last_copies = all_variants.count(variant => {
-    genome.carries(variant) and scarcity(variant, season) == :last_carrier
+    genome.carries(variant) and mark_of(variant, season, at, Lens()) is :last_carrier
   })
 
   shields = if season.threat is some(threat) { 2 * min(genome.shields(threat), 2) - 2 } else { 0 }
@@ -148,4 +149,12 @@ pub fn watch_game_in_progress(packet_number: Int, watch: fn(Game)) -> Game {
   }
 
   game
+}
+
+// Four plants, of which the first and the third have Honey and Deep.
+pub fn small_row(threat: Threat?) -> Season {
+  common = Seed { genome: Genome { from_mother: [2; 9], from_father: [2; 9] } }
+  rare = Seed { genome: Genome { ..common.genome, from_father: [3, 2, 2, 2, 2, 3, 2, 2, 2] } }
+  var rng = random.new(1)
+  Season.sow([rare, common, rare, common], threat, 0, edit rng)
 }

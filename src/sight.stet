@@ -1,6 +1,5 @@
 // What the gardener can tell about a plant's genes while the game is on.
 import ./genes { Gene, Threat, Variant }
-import ./plant { Fate }
 import ./season { Season }
 
 const looks_per_season = 3
@@ -87,37 +86,16 @@ pub fn known_shields(threat: Threat, season: Season, lens: Lens) -> Size {
   })
 }
 
-pub type Scarcity =
-  // No spared plant has the variant, but one that's still in the ground does.
-  | not_yet_spared
-  // If this plant is eaten, the variant dies out.
-  | last_carrier
+// Whether the gardener has been shown this variant in a spared plant, besides the one at `at`.
+pub fn is_seen_on_another_spared(variant: Variant, season: Season, at: Size, lens: Lens) -> Bool {
+  claim result == is_known_to_be_spared(variant, season, at, lens)
 
-// For a variant of the plant that's up. It's none if a spared plant has the variant, or if the
-// answer would give away other plants' hidden genes.
-pub fn scarcity(variant: Variant, season: Season) -> Scarcity? {
-  claim result is none or is_plain_to_see(variant.gene, season.threat)
+  for other, plant in season.plants {
+    if other == at or plant.fate is not :spared { continue }
+    if plant.seed.genome.carries(variant) and is_known(variant.gene, season, other, lens) {
+      return true
+    }
+  }
 
-  if not is_on_show(variant.gene, season) or carriers(variant, season, :spared) > 0 { return none }
-  if carriers(variant, season, :waiting) > 1 { :not_yet_spared } else { :last_carrier }
-}
-
-// For a variant of a spared plant: whether no other spared plant has it. It's false if the answer
-// would give away other plants' hidden genes.
-pub fn has_one_spared_carrier(variant: Variant, season: Season) -> Bool {
-  claim not result or is_plain_to_see(variant.gene, season.threat)
-
-  is_on_show(variant.gene, season) and carriers(variant, season, :spared) == 1
-}
-
-// For a variant that's known in the plant at this position: whether it's known only through the
-// lens, which hasn't shown it in another spared plant.
-pub fn is_unseen_elsewhere(variant: Variant, season: Season, at: Size, lens: Lens) -> Bool {
-  not is_on_show(variant.gene, season) and not lens.examined.any(other => {
-    other != at and season.is_spared(other) and season.plants[other].seed.genome.carries(variant)
-  })
-}
-
-fn carriers(variant: Variant, season: Season, fate: Fate) -> Size {
-  season.plants.count(plant => plant.fate == fate and plant.seed.genome.carries(variant))
+  false
 }

@@ -1,7 +1,30 @@
-// The marks beside a plant's variants, in the garden and on the crossing page of packet 91.
+import extra/tui { Frame }
+import ./card { card_column, gene_column }
+import ./gardeners { small_row }
 import ./model { unseen_line }
 import ./pages { marked, read_rows, styles_of }
 import ./players { Player, left, right, with_dot_up, with_the_four }
+import ./season { Choice }
+
+const honey = Variant { gene: :sugar, rank: 3 }
+const deep = Variant { gene: :roots, rank: 3 }
+
+test "a variant is marked until a plant that has it is spared" {
+  var season = small_row(none)
+  expect mark_of(honey, season, 0, Lens()) == :not_yet_spared
+  first_choice = each(Choice.all)
+  season.decide(first_choice)
+  season.decide(:spare)
+  expect mark_of(honey, season, 2, Lens())
+    == if first_choice is :eat { :last_carrier } else { :safe }
+}
+
+test "a mark doesn't give away who else has a hidden variant" {
+  var lens = Lens()
+  lens.examine(0)
+  expect mark_of(deep, small_row(none), 0, lens) == :unseen_elsewhere
+  expect mark_of(deep, small_row(:drought), 0, lens) == :not_yet_spared
+}
 
 // The two lines that explain the marks.
 fn explanations(page: Frame) -> List<Text> { read_rows(page, card_column)[15..17] }
