@@ -57,7 +57,9 @@ fn shares_in(row: Str) -> Text { row.words().filter(word => word.ends_with("%"))
 test "each share is rounded by itself, with a half going up, during a game and after it" {
   var player = with_bea_up()
   during = player.rows_after("f\r")
-  after = player.rows_after("\r" + "ey".repeat(16) + "\r\r\r")
+  _ = player.press("\r")
+  _ = player.lose()
+  after = player.rows_after("\r\r")
   for rows in [during, after] {
     expect shares_in(rows[3]) == "47% 16% 22% 16%" and shares_in(rows[15]) == "13% 47% 9% 31%"
   }
@@ -141,7 +143,7 @@ test "a look at a plant doesn't reveal the one above it on the chart" {
 
 test "after a game, the arrows work only on the chart's first page, and it opens afresh" {
   var player = with_bea_up()
-  letter = player.press("ey".repeat(16) + "\r")
+  letter = player.lose()
   expect player.rows_after("\r" + right + up)[20].starts_with("Abe, ")
   variants = player.press("\r")
   chosen = player.app.chosen
@@ -152,7 +154,8 @@ test "after a game, the arrows work only on the chart's first page, and it opens
 
 test "f and Escape do nothing after the game" {
   var player = Player(91)
-  page = player.press("ey".repeat(16) + each("\r", "\r\r", "\r\r\r"))
+  _ = player.lose()
+  page = player.press(each("", "\r", "\r\r"))
   expect page.contains("n new packet") and player.press(each("f", escape)) == page
 }
 
@@ -189,12 +192,10 @@ test "a game is the same, however often the chart is opened" (number: u16) {
       curious.browse(edit rng)
     }
 
-    key = match (direct.app.screen, direct.app.game.stage()) {
-      _ if direct.app.question is not none => "y"
-      (:garden, :choosing(at)) => if pantry_first(direct.app.game, at) is :eat { "e" } else { "s" }
-      (:garden, _) if rng.below(2) == 0 => "h"
-      (:crossing(_), _) => crossing_keys[rng.below(crossing_keys.size)]
-      else => "\r"
+    key = match direct.app.screen {
+      :garden if direct.app.game.stage() is :harvested and rng.below(2) == 0 => "h"
+      :crossing(_) => crossing_keys[rng.below(crossing_keys.size)]
+      else => direct.next_key(pantry_first)
     }
 
     expect curious.press(key) == direct.press(key)
@@ -204,10 +205,10 @@ test "a game is the same, however often the chart is opened" (number: u16) {
   for _ in 0..3 { expect curious.press("\r") == direct.press("\r") }
 }
 
-// Plays packet 1 to the letter, sparing the first two plants of seasons 1 to 7.
-fn after_eighth_row(keys: Str) -> Player {
+// Packet 1 with the eighth row's first plant up, after sparing the first two of each earlier row.
+fn in_last_season() -> Player {
   var player = Player(1)
-  _ = player.press(("ss" + "e".repeat(14) + "\r\r").repeat(7) + keys)
+  _ = player.press(("ss" + "e".repeat(14) + "\r\r").repeat(7))
   player
 }
 
@@ -215,7 +216,7 @@ const ended_legend = "x died ✿ spared o eaten The arrow keys choose a plant."
 
 test "after LOST, both pages say that the strain ended" {
   var player = Player(91)
-  expect player.press("ey".repeat(16) + "\r").contains("LOST")
+  expect player.lose().contains("LOST")
   chart = player.rows_after("\r")
   expect chart[2] == "1 fair {"o ".repeat(16)}6.5 6.5 6.5 36"
   expect chart[3] == "The strain ended here, and 36 variants went with it."
@@ -240,7 +241,8 @@ test "so do they after EATEN, but not until the seed is gathered" {
 }
 
 test "a strain that ends in the last season leaves room for the plant's details" {
-  var player = after_eighth_row("ey".repeat(16) + "\r")
+  var player = in_last_season()
+  _ = player.lose()
   chart = player.rows_after("\r")
   expect chart[16].starts_with("8 ") and chart[22] == ended_legend
   expect chart[17..20]
@@ -250,8 +252,8 @@ test "a strain that ends in the last season leaves room for the plant's details"
 }
 
 test "a packet that's refused has still gone back, so its strain didn't end" {
-  var player = after_eighth_row("ss" + "e".repeat(14) + "\r\r")
-  expect player.press("").contains("REFUSED")
+  var player = in_last_season()
+  expect player.press("ss" + "e".repeat(14) + "\r\r").contains("REFUSED")
   chart = player.press("\r")
   expect chart.contains("• returned") and not chart.contains("ended")
   expect not player.press("\r").contains("ended")

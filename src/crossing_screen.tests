@@ -1,6 +1,6 @@
 import ./card { gene_column }
 import ./pages { marked, read_rows, squeezed }
-import ./players { Player, escape, left, right, with_the_four }
+import ./players { Player, escape, left, right, up, with_the_four }
 
 // Positions in the first row of packet 91.
 const ada = 0
@@ -190,7 +190,9 @@ test "the page waits behind the rules, and behind the question about quitting" {
 
 test "a game that's retried has none of the last one's crosses" {
   var player = with_the_four(), fresh = Player(91)
-  _ = player.press("h " + right + " \r\r\r" + "ey".repeat(16) + "\rry")
+  _ = player.press("h " + right + " \r\r\r")
+  _ = player.lose()
+  _ = player.press("ry")
   expect player.app.game.seasons == fresh.app.game.seasons and player.press("") == fresh.press("")
 }
 
@@ -243,8 +245,9 @@ test "a cross is named in winter, and its seeds on their cards, on this page and
   _ = player.press("h")
   expect player.find_hand_crossed(right) == on_cards
 
-  // Eating the whole third row ends the game.
-  _ = player.press("\r\r\r" + "ey".repeat(16) + "\r\r\x1b[A")
+  _ = player.press("\r\r\r")
+  _ = player.lose()
+  _ = player.press("\r" + up)
   expect player.app.chart == :family and player.find_hand_crossed(right) == on_cards
 }
 

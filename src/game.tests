@@ -139,12 +139,7 @@ test "until a threat comes, no screen depends on the shields against it" (number
       }
     }
 
-    key = match (one.app.screen, one.app.game.stage()) {
-      _ if one.app.question is not none => "y"
-      (:garden, :choosing(at)) => if pantry_first(one.app.game, at) is :eat { "e" } else { "s" }
-      else => "\r"
-    }
-
+    key = one.next_key(pantry_first)
     frames = (one.frame_after(key), other.frame_after(key))
   }
 

@@ -2,6 +2,9 @@
 import extra/term_ui as ui
 import extra/tui { Frame }
 import ./app { App }
+import ./game { Game }
+import ./gardeners { keep_best }
+import ./season { Choice }
 import ./view { show }
 
 pub const up = "\x1b[A"
@@ -24,6 +27,30 @@ pub fn Player.frame_after(edit self, keys: Str) -> Frame {
 }
 
 pub fn Player.press(edit self, keys: Str) -> Text { @frame_after(keys).text() }
+
+// The key that moves the game on, for a player who decides as this gardener does, and who answers
+// yes to every question.
+pub fn Player.next_key(self, choose: fn(Game, Size) -> Choice) -> Str {
+  from constants
+
+  match (@app.screen, @app.game.stage()) {
+    _ if @app.question is not none => "y"
+    (:garden, :choosing(at)) => if choose(@app.game, at) is :eat { "e" } else { "s" }
+    else => "\r"
+  }
+}
+
+// Plays to the end, sparing up to so many of each season's best plants.
+pub fn Player.finish(edit self, keeping: Int) -> Text {
+  while @app.screen is not :verdict {
+    _ = @press(@next_key((game, at) => keep_best(game, at, keeping)))
+  }
+
+  @press("")
+}
+
+// Eats the whole row and gathers the seed, which brings the letter.
+pub fn Player.lose(edit self) -> Text { @press("ey".repeat(16) + "\r") }
 
 // Packet 91 at its first flowering, with just Ada, Abe, Alma and Amos spared.
 pub fn with_the_four() -> Player {

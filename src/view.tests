@@ -1,10 +1,10 @@
 import random
 import extra/tui
-import ./gardeners { keep_best, pantry_first }
+import ./gardeners { pantry_first }
 import ./genes { Gene, Threat, all_variants }
 import ./model
 import ./pages { Cell, marked, read_cells, read_rows, squeezed }
-import ./players { Player, escape, right, up, with_the_four }
+import ./players { Player, down, escape, left, right, up, with_the_four }
 import ./season { Season }
 import ./verdict { judge }
 
@@ -138,15 +138,13 @@ test "in every season, the garden shows just the genes that its weather or the l
       check_what_is_revealed(page, player.app.game.current(), looked_at)
     }
 
-    page = player.frame_after(match (player.app.screen, player.app.game.stage()) {
-      _ if player.app.question is not none => "y"
-      (:garden, :choosing(at)) if rng.below(4) == 0 => {
-        if looked_at.size < 3 { looked_at.push_unique(at) }
-        "l"
-      }
-      (:garden, :choosing(at)) => if pantry_first(player.app.game, at) is :eat { "e" } else { "s" }
-      else => "\r"
-    })
+    var key = player.next_key(pantry_first)
+    if key is "e" | "s" and player.app.game.stage() is :choosing(at) and rng.below(4) == 0 {
+      if looked_at.size < 3 { looked_at.push_unique(at) }
+      key = "l"
+    }
+
+    page = player.frame_after(key)
   }
 }
 
@@ -215,19 +213,6 @@ test "winter names just the visible variants that died out" (number: u16) {
   }
 }
 
-// Plays to the end, sparing up to so many of each season's best plants.
-fn Player.finish(edit self, keeping: Int) -> Text {
-  while @app.screen is not :verdict {
-    _ = @press(match (@app.screen, @app.game.stage()) {
-      _ if @app.question is not none => "y"
-      (:garden, :choosing(at)) => if keep_best(@app.game, at, keeping) is :eat { "e" } else { "s" }
-      else => "\r"
-    })
-  }
-
-  @press("")
-}
-
 test "the letter gives the verdict, and marks a term as missed only if it's a refusal" {
   var player = Player(each(1..=6))
   screen = player.finish(keeping: each(3, 16))
@@ -241,7 +226,7 @@ test "the letter explains a game that ended early" {
   var hungry = Player(1), greedy = Player(1)
   expect hungry.press("s".repeat(16) + "\r\r" + "sy".repeat(16) + "\r")
     .contains("second hungry winter")
-  expect greedy.press("ey".repeat(16) + "\r").contains("It takes two flowering beets")
+  expect greedy.lose().contains("It takes two flowering beets")
 }
 
 test "after a yes, r starts the same packet again, and n another" {
@@ -255,9 +240,6 @@ test "after a yes, r starts the same packet again, and n another" {
   var fresh = Player(player.app.game.packet_number)
   expect player.press("") == fresh.press("")
 }
-
-// Eats the whole row and gathers the seed, which brings the letter.
-fn Player.lose(edit self) -> Text { @press("ey".repeat(16) + "\r") }
 
 // The words in the box that asks a question.
 fn question_in(screen: Str) -> Text {
@@ -312,9 +294,9 @@ test "the arrows move over the family chart, and stop at its edges" {
   var player = Player(1)
   _ = player.finish(keeping: 8)
   expect player.press("\r").contains("Ivy, child of H")
-  expect player.press("\x1b[B" + "\x1b[C".repeat(20)).contains("Ira, child of H")
-  expect player.press("\x1b[A".repeat(20) + "\x1b[D").contains("Ava, from the library's packet")
-  expect player.press("\x1b[B" + "\x1b[D".repeat(20)).contains("Bea, child of A")
+  expect player.press(down + right.repeat(20)).contains("Ira, child of H")
+  expect player.press(up.repeat(20) + left).contains("Ava, from the library's packet")
+  expect player.press(down + left.repeat(20)).contains("Bea, child of A")
 }
 
 test "the last page marks every variant that was lost, and leads back to the letter" {
@@ -360,7 +342,7 @@ test "so do those of a game that's lost in its second season, whether or not the
 test "a held key can't eat the last two parents" {
   var player = Player(1)
   expect player.press("e".repeat(30) + "\r").contains("It takes two plants to set seed.")
-  expect player.press(each("n", "\x1b")).contains("0 spared. 2 still in the ground")
+  expect player.press(each("n", escape)).contains("0 spared. 2 still in the ground")
   expect player.press("ss\r").contains("The bees crossed Ava and Aziz.")
 }
 
@@ -443,7 +425,7 @@ test "the spared plants flower at the end of the row" {
 test "no run of keys breaks a screen, or changes a choice that was made" (number: u16, luck: u16) {
   set_time_limit(120s)
   var player = Player(number), rng = random.new(luck)
-  keys: [Str] = ["e", "s", "e", "s", "\r", "\r", "l", "y", "?", "\x1b[A", "\x1b[C", "h", " ", "u"]
+  keys: [Str] = ["e", "s", "e", "s", "\r", "\r", "l", "y", "?", up, right, "h", " ", "u"]
   for _ in 0..320 {
     before = copy player.app.game
     key = keys[rng.below(keys.size)]
@@ -506,7 +488,7 @@ table Situation        | lead_up: Text                | moves: Str {
   asked_about_choice   | "e".repeat(15)               | "y"
   asked_about_quitting | "esq"                        | ""
   row_is_decided       | "ss" + "e".repeat(14)        | "\r"
-  cross_is_half_made   | "ss" + "e".repeat(14) + "h \x1b[C \x1b[D \x1b[C" | " u"
+  cross_is_half_made   | "ss" + "e".repeat(14) + "h {right} {left} {right}" | " u"
   winter               | "ss" + "e".repeat(14) + "\r" | ""
 }
 
@@ -582,7 +564,13 @@ test "a question that's out of sight can't be answered, and comes back" {
 
 test "a key that arrives along with a resize doesn't get past the question" {
   var player = Player(1)
-  question = player.press(each("e".repeat(15), "ey".repeat(16) + "\rr"))
+  question = if each(false, true) {
+    _ = player.lose()
+    player.press("r")
+  } else {
+    player.press("e".repeat(15))
+  }
+
   player.session.resize((40, 10))
   _ = player.press("")
   player.session.resize((80, 24))
