@@ -56,3 +56,23 @@ pub fn styles_of(page: Frame, text: Str) -> List<Style> {
 
   styles
 }
+
+table shading(is_dim: Bool, is_reversed: Bool) -> Str {
+  false | false => " "
+  true  | false => "~"
+  false | true  => "^"
+  true  | true  => "#"
+}
+
+// The page's rows, each after its number. A row with dim or reversed cells has a line under it that
+// shows which they are.
+pub fn pictured(page: Frame) -> Text {
+  var picture = ""
+  for number, row in read_cells(page) {
+    picture.add("{number.zero_pad(2)}|{row.map(cell => "{cell.glyph}").join("")}\n")
+    shades = row.map(cell => shading(cell.style.dim, cell.style.reverse)).join("")
+    if not shades.is_blank() { picture.add("  |{shades.trim_end()}\n") }
+  }
+
+  picture
+}

@@ -4,7 +4,7 @@ import ./gardeners { pantry_first }
 import ./genes { Gene, Threat, all_variants }
 import ./model
 import ./pages { Cell, marked, read_cells, read_rows, squeezed }
-import ./players { Player, down, escape, left, right, up, with_the_four }
+import ./players { Player, down, escape, left, right, up }
 import ./season { Season }
 import ./verdict { judge }
 
@@ -307,36 +307,6 @@ test "the last page marks every variant that was lost, and leads back to the let
   expect screen.count("· lost")
     == all_variants.count(variant => not player.app.game.current().has(variant))
   expect player.press("\r").contains("A letter from the seed library")
-}
-
-// One number that depends on every character of the letter and both pages of the chart, and on
-// which of them are lit.
-fn Player.fingerprint_of_ending(edit self) -> Int {
-  var sum = 0
-  for keys in ["", "\r", right, up, "\r", "\r"] {
-    for row in read_cells(@frame_after(keys)) {
-      for cell in row {
-        number = 4 * Int(cell.glyph) + 2 * Int(cell.style.dim) + Int(cell.style.reverse)
-        sum = (sum * 257 + number) % 1_000_000_007
-      }
-    }
-  }
-
-  sum
-}
-
-// Before you change one of these figures, compare the old pages with the new, row by row.
-test "the pages that end a game keep their looks" {
-  (keeping, expected) = each((3, 187_168_620), (16, 937_281_037))
-  var player = Player(91)
-  _ = player.finish(keeping)
-  expect player.fingerprint_of_ending() == expected
-}
-
-test "so do those of a game that's lost in its second season, whether or not the chart was opened" {
-  var player = with_the_four()
-  expect player.press("\r\r" + each("ey", "ffey", "f\r\rey").repeat(16) + "\r").contains("LOST")
-  expect player.fingerprint_of_ending() == 410_022_015
 }
 
 test "a held key can't eat the last two parents" {
