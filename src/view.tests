@@ -4,7 +4,7 @@ import ./gardeners { pantry_first }
 import ./genes { Gene, Threat, all_variants }
 import ./model
 import ./pages { Cell, marked, read_cells, read_rows, squeezed }
-import ./players { Player, down, escape, left, right, up }
+import ./players { Player, escape, left, right, up }
 import ./season { Season }
 import ./verdict { judge }
 
@@ -288,25 +288,6 @@ test "the question has room for the largest packet's number" {
   question = question_in(player.press(each("n", "r")))
   expect question.starts_with("This is packet 9223372036854775807. ")
   expect question.ends_with(" won't be kept. y yes n no")
-}
-
-test "the arrows move over the family chart, and stop at its edges" {
-  var player = Player(1)
-  _ = player.finish(keeping: 8)
-  expect player.press("\r").contains("Ivy, child of H")
-  expect player.press(down + right.repeat(20)).contains("Ira, child of H")
-  expect player.press(up.repeat(20) + left).contains("Ava, from the library's packet")
-  expect player.press(down + left.repeat(20)).contains("Bea, child of A")
-}
-
-test "the last page marks every variant that was lost, and leads back to the letter" {
-  var player = Player(1)
-  _ = player.finish(keeping: 3)
-  screen = player.press("\r\r")
-  expect all_variants.all(variant => screen.contains(variant.title()))
-  expect screen.count("· lost")
-    == all_variants.count(variant => not player.app.game.current().has(variant))
-  expect player.press("\r").contains("A letter from the seed library")
 }
 
 test "a held key can't eat the last two parents" {

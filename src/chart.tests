@@ -1,6 +1,10 @@
-// The family chart during a game and after it, through the real view.
+// The family chart as a player uses it, during a game and after it, through the real view.
+// family_screen.tests and variants_screen.tests compare what each of its pages draws with the
+// model.
 import random { Rng }
+import ./app { ChartPage }
 import ./gardeners { pantry_first }
+import ./genes { all_variants }
 import ./pages { read_rows }
 import ./players { Player, down, escape, left, right, up, with_dot_up, with_the_four }
 
@@ -139,6 +143,25 @@ test "a look at a plant doesn't reveal the one above it on the chart" {
   clara = player.rows_after(up)
   expect clara[20].starts_with("Clara, ")
     and clara[21] == "Hidden genes: ? leaves, ? roots, ? crown"
+}
+
+test "the arrows move over the family chart, and stop at its edges" {
+  var player = Player(1)
+  _ = player.finish(keeping: 8)
+  expect player.press("\r").contains("Ivy, child of H")
+  expect player.press(down + right.repeat(20)).contains("Ira, child of H")
+  expect player.press(up.repeat(20) + left).contains("Ava, from the library's packet")
+  expect player.press(down + left.repeat(20)).contains("Bea, child of A")
+}
+
+test "the last page marks every variant that was lost, and leads back to the letter" {
+  var player = Player(1)
+  _ = player.finish(keeping: 3)
+  screen = player.press("\r\r")
+  expect all_variants.all(variant => screen.contains(variant.title()))
+  expect screen.count("· lost")
+    == all_variants.count(variant => not player.app.game.current().has(variant))
+  expect player.press("\r").contains("A letter from the seed library")
 }
 
 test "after a game, the arrows work only on the chart's first page, and it opens afresh" {
