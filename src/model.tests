@@ -1,6 +1,7 @@
 // A plain version of the game's arithmetic, written from NOTES.md, to check the screens against.
 // It takes only fields and names from the code. If it shared more, one slip would change both.
 import ./genes { Gene, Threat, Trait }
+import ./pages { squeezed }
 import ./plant { Plant }
 import ./season { Season }
 import ./words { plant_name }
@@ -51,10 +52,43 @@ pub fn copies(row: [Plant], gene: Gene, rank: Int) -> Int {
   row.sum(plant => ranks(plant, gene).count(held => held == rank))
 }
 
-// The mark before a variant that only the lens has shown in the plant at this position.
-pub fn lens_mark(row: [Plant], at: Size, looked_at: [Size], gene: Gene, rank: Int) -> Str {
-  others = looked_at.filter(other => other != at and row[other].fate is :spared)
-  if others.any(other => ranks(row[other], gene).has(rank)) { "" } else { "?" }
+// `looked_at` is the plants of this row that have been under the lens.
+pub fn is_revealed(gene: Gene, season: Season, at: Size, looked_at: [Size]) -> Bool {
+  not is_hidden(gene)
+    or looked_at.has(at)
+    or (season.threat is some(threat) and hidden_gene(threat) == gene)
+}
+
+// The mark before a revealed variant of the plant at this position.
+fn mark(gene: Gene, rank: Int, season: Season, at: Size, looked_at: [Size]) -> Str {
+  row = season.plants
+  others = List
+    .filled_by(16, other => Size(other))
+    .filter(other => other != at and ranks(row[other], gene).has(rank))
+  spared = others.filter(other => row[other].fate is :spared)
+  if not is_revealed(gene, season, at, []) {
+    if spared.any(other => looked_at.has(other)) { "" } else { "?" }
+  } else if not spared.is_empty() {
+    ""
+  } else if row[at].fate is :waiting and others.any(other => row[other].fate is :waiting) {
+    "•"
+  } else {
+    "!"
+  }
+}
+
+// The line for one gene on a card, in the garden or on the crossing page.
+pub fn gene_line(gene: Gene, season: Season, at: Size, looked_at: [Size]) -> Text {
+  if Threat.all.first_where(threat => hidden_gene(threat) == gene) is some(threat)
+      and not is_revealed(gene, season, at, looked_at) {
+    return "{gene.title} ? may shield from {threat.name}"
+  }
+
+  pair = ranks(season.plants[at], gene).map(rank => {
+    "{mark(gene, rank, season, at, looked_at)}{gene.variant_names[rank]} {effect(gene, rank)}"
+  })
+
+  squeezed("{gene.title} {pair.join(" ")}")
 }
 
 pub const unseen_line = "? You haven't seen this on another spared plant."

@@ -3,7 +3,7 @@ import random { Rng }
 import extra/tui { Frame }
 import ./card { card_column, gene_column }
 import ./gardeners { pantry_first }
-import ./genes { Gene, Threat, Trait }
+import ./genes { Gene, Trait }
 import ./model
 import ./pages { marked, read_rows, squeezed }
 import ./players { Player, escape, left, right }
@@ -58,29 +58,6 @@ fn Expected.press_space(edit self) {
   }
 }
 
-fn Expected.gene_line(self, gene: Gene, season: Season) -> Text {
-  threat = Threat.all.first_where(threat => model.hidden_gene(threat) == gene)
-  is_on_show = threat is none or threat == season.threat
-  if threat is some(hidden) and not is_on_show and not @looked_at.has(@shown()) {
-    return "{gene.title} ? may shield from {hidden.name}"
-  }
-
-  others = @spared.filter(at => at != @shown()).map(at => season.plants[at])
-  pair = model.ranks(season.plants[@shown()], gene).map(rank => {
-    mark = if not is_on_show {
-      model.lens_mark(season.plants, @shown(), @looked_at, gene, rank)
-    } else if model.copies(others, gene, rank) == 0 {
-      "!"
-    } else {
-      ""
-    }
-
-    "{mark}{gene.variant_names[rank]} {model.effect(gene, rank)}"
-  })
-
-  squeezed("{gene.title} {pair.join(" ")}")
-}
-
 fn Expected.check_card(self, page: Frame, game: Game) {
   (number, row) = (game.seasons.size, game.current().plants)
   plant = row[@shown()]
@@ -97,7 +74,7 @@ fn Expected.check_card(self, page: Frame, game: Game) {
     expect rows[6 + 3 * Int(wanted)].starts_with("{wanted.title} {model.points(plant, wanted)} ")
   }
 
-  genes = Gene.all.map(gene => @gene_line(gene, game.current()))
+  genes = Gene.all.map(gene => model.gene_line(gene, game.current(), @shown(), @looked_at))
   expect read_rows(page, gene_column)[6..15] == genes
   expect rows[15] == if marked(page, "?") == "" { "" } else { model.unseen_line }
   expect rows[16]

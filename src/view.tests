@@ -64,43 +64,11 @@ test "in a fair year, only the lens shows a hidden gene" (number: u16) {
   for _ in 3..16 { expect not shows_a_hidden_variant(player.press("ls")) }
 }
 
-// `looked_at` is the plants of this row that have been under the lens.
-fn is_revealed(gene: Gene, season: Season, at: Size, looked_at: [Size]) -> Bool {
-  not model.is_hidden(gene)
-    or looked_at.has(at)
-    or (season.threat is some(threat) and model.hidden_gene(threat) == gene)
-}
-
-// The line on the card for one gene of the plant that's up.
-fn expected_gene_line(gene: Gene, season: Season, at: Size, looked_at: [Size]) -> Text {
-  if Threat.all.first_where(threat => model.hidden_gene(threat) == gene) is some(threat)
-      and not is_revealed(gene, season, at, looked_at) {
-    return "{gene.title} ? may shield from {threat.name}"
-  }
-
-  pair = model.ranks(season.plants[at], gene).map(rank => {
-    carriers = season.plants.filter(plant => model.ranks(plant, gene).has(rank))
-    mark = if not is_revealed(gene, season, at, []) {
-      model.lens_mark(season.plants, at, looked_at, gene, rank)
-    } else if carriers.any(plant => plant.fate is :spared) {
-      ""
-    } else if carriers.count(plant => plant.fate is :waiting) == 1 {
-      "!"
-    } else {
-      "•"
-    }
-
-    "{mark}{gene.variant_names[rank]} {model.effect(gene, rank)}"
-  })
-
-  squeezed("{gene.title} {pair.join(" ")}")
-}
-
 fn check_what_is_revealed(page: Frame, season: Season, looked_at: [Size]) {
   counts = Threat.all.map(threat => {
     seen = List.filled_by(16, at => at).count(at => {
       season.plants[at].fate is :spared
-        and is_revealed(model.hidden_gene(threat), season, at, looked_at)
+        and model.is_revealed(model.hidden_gene(threat), season, at, looked_at)
         and model.shields(season.plants[at], threat) > 0
     })
 
@@ -114,12 +82,12 @@ fn check_what_is_revealed(page: Frame, season: Season, looked_at: [Size]) {
   }
 
   expect read_rows(page, 45)[6..15]
-    == Gene.all.map(gene => expected_gene_line(gene, season, at, looked_at))
+    == Gene.all.map(gene => model.gene_line(gene, season, at, looked_at))
   expect read_rows(page, 26)[15] == if marked(page, "?") == "" { "" } else { model.unseen_line }
   screen = page.text()
   for variant in all_variants {
     expect screen.contains(variant.title())
-      == (is_revealed(variant.gene, season, at, looked_at)
+      == (model.is_revealed(variant.gene, season, at, looked_at)
         and model.ranks(season.plants[at], variant.gene).has(variant.rank))
   }
 }
