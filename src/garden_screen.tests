@@ -4,6 +4,32 @@ import ./genes { Gene, Trait }
 import ./model
 import ./pages { drawn, read_rows }
 import ./plant { Plant }
+import ./players { Player }
+
+test "the first plant shows its traits" {
+  var player = Player(1)
+  screen = player.press("")
+  genome = player.app.game.current().plants[0].seed.genome
+  expect screen.contains("Ada, from the library's packet")
+  expect screen.contains("Flavor {genome.score(:flavor)} ")
+  expect screen.contains("Size {genome.score(:size)} ")
+  expect screen.contains("Earliness {genome.score(:earliness)} ")
+}
+
+test "e eats a plant and s spares one" {
+  var player = Player(1)
+  expect player.press("").contains("It would make 3 meals.")
+  expect player.press("e").contains("15 of 24 needed")
+  screen = player.press("s")
+  expect screen.contains("15 of 24 needed") and screen.contains("1 spared. 14 still in the ground")
+}
+
+test "the spared plants flower at the end of the row" {
+  var player = Player(1)
+  screen = player.press("eeee" + "s".repeat(12))
+  expect screen.contains("the bees are busy") and screen.contains("enough, and 4 will keep")
+  expect screen.contains("Alma") and not screen.contains("Agnes")
+}
 
 test "a full row of flowers has room for every name" {
   var game = Game.new(1), page = Frame.new((paint.page_columns, paint.page_rows))

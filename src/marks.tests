@@ -77,6 +77,12 @@ test "on the crossing page, the gene that the weather reveals is unmarked if it'
   expect explanations(dot) == [unseen_line, ""]
 }
 
+test "the last plant with a variant comes with a warning" {
+  var player = Player(1)
+  expect player.press("").contains("None of your spared plants has this yet.")
+  expect player.press("e".repeat(12)).contains("! Eat it and you lose")
+}
+
 test "in the garden, a ! is red, and its line takes the place of the one for •" {
   var player = Player(91)
   astrid = player.frame_after("e".repeat(12) + "l")

@@ -1,6 +1,23 @@
 import ./gardeners { careful, keep_best, play, random_game }
 import ./model
 import ./pages { drawn, read_cells, read_rows, squeezed }
+import ./players { Player }
+
+test "the letter gives the verdict, and marks a term as missed only if it's a refusal" {
+  var player = Player(each(1..=6))
+  screen = player.finish(keeping: each(3, 16))
+  game = player.app.game
+  verdict = judge(game.seasons[0], game.seasons[8])
+  expect screen.contains(verdict.name.upper_ascii())
+  expect screen.contains("✗") == (verdict is :refused)
+}
+
+test "the letter explains a game that ended early" {
+  var hungry = Player(1), greedy = Player(1)
+  expect hungry.press("s".repeat(16) + "\r\r" + "sy".repeat(16) + "\r")
+    .contains("second hungry winter")
+  expect greedy.lose().contains("It takes two flowering beets")
+}
 
 // The letter's table, from its heading down.
 fn expected_table(game: Game) -> List<Text> {

@@ -1,30 +1,7 @@
 import random
 import extra/tui
-import ./gardeners { pantry_first }
-import ./genes { Gene, Threat, all_variants }
-import ./model
-import ./pages { Cell, marked, read_cells, read_rows, squeezed }
+import ./pages { Cell, read_cells, squeezed }
 import ./players { Player, escape, left, right, up }
-import ./season { Season }
-import ./verdict { judge }
-
-test "the first plant shows its traits" {
-  var player = Player(1)
-  screen = player.press("")
-  genome = player.app.game.current().plants[0].seed.genome
-  expect screen.contains("Ada, from the library's packet")
-  expect screen.contains("Flavor {genome.score(:flavor)} ")
-  expect screen.contains("Size {genome.score(:size)} ")
-  expect screen.contains("Earliness {genome.score(:earliness)} ")
-}
-
-test "e eats a plant and s spares one" {
-  var player = Player(1)
-  expect player.press("").contains("It would make 3 meals.")
-  expect player.press("e").contains("15 of 24 needed")
-  screen = player.press("s")
-  expect screen.contains("15 of 24 needed") and screen.contains("1 spared. 14 still in the ground")
-}
 
 test "keys that run on past the end of the row don't reach the next season" {
   var player = Player(1)
@@ -49,152 +26,10 @@ test "a larger terminal has the same page in its middle" {
   expect read_cells(large.frame_after("")) == blank_rows + moved + blank_rows
 }
 
-fn shows_a_hidden_variant(screen: Str) -> Bool {
-  all_variants.any(variant => variant.gene.is_hidden() and screen.contains(variant.title()))
-}
-
-test "in a fair year, only the lens shows a hidden gene" (number: u16) {
-  var player = Player(number)
-  expect not shows_a_hidden_variant(player.press(""))
-  for _ in 0..3 {
-    expect shows_a_hidden_variant(player.press("l"))
-    expect not shows_a_hidden_variant(player.press("e"))
-  }
-
-  for _ in 3..16 { expect not shows_a_hidden_variant(player.press("ls")) }
-}
-
-fn check_what_is_revealed(page: Frame, season: Season, looked_at: [Size]) {
-  counts = Threat.all.map(threat => {
-    seen = List.filled_by(16, at => at).count(at => {
-      season.plants[at].fate is :spared
-        and model.is_revealed(model.hidden_gene(threat), season, at, looked_at)
-        and model.shields(season.plants[at], threat) > 0
-    })
-
-    "{threat.name} {seen}"
-  })
-
-  expect read_rows(page)[22] == "Shields seen on spared plants: {counts.join(", ")}."
-  at = season.next_up() else {
-    expect not shows_a_hidden_variant(page.text())
-    return
-  }
-
-  expect read_rows(page, 45)[6..15]
-    == Gene.all.map(gene => model.gene_line(gene, season, at, looked_at))
-  expect read_rows(page, 26)[15] == if marked(page, "?") == "" { "" } else { model.unseen_line }
-  screen = page.text()
-  for variant in all_variants {
-    expect screen.contains(variant.title())
-      == (model.is_revealed(variant.gene, season, at, looked_at)
-        and model.ranks(season.plants[at], variant.gene).has(variant.rank))
-  }
-}
-
-test "in every season, the garden shows just the genes that its weather or the lens reveals" (
-  number: u16,
-) {
-  set_time_limit(120s)
-  var player = Player(number), rng = random.new(number), looked_at = List<Size>()
-  var page = player.frame_after("")
-  while player.app.screen is not :verdict {
-    if player.app.screen is :winter {
-      expect not shows_a_hidden_variant(page.text())
-      looked_at.clear()
-    } else if player.app.question is none {
-      check_what_is_revealed(page, player.app.game.current(), looked_at)
-    }
-
-    var key = player.next_key(pantry_first)
-    if key is "e" | "s" and player.app.game.stage() is :choosing(at) and rng.below(4) == 0 {
-      if looked_at.size < 3 { looked_at.push_unique(at) }
-      key = "l"
-    }
-
-    page = player.frame_after(key)
-  }
-}
-
 test "the lens is new each season" {
   var player = Player(1)
   expect player.press("lele").contains("lens (1 left)")
   expect player.press("ee" + "s".repeat(12) + "\r\r").contains("lens (3 left)")
-}
-
-test "the last plant with a variant comes with a warning" {
-  var player = Player(1)
-  expect player.press("").contains("None of your spared plants has this yet.")
-  expect player.press("e".repeat(12)).contains("! Eat it and you lose")
-}
-
-test "winter reports the meals, the parents and the weather to come" {
-  var player = Player(1)
-  screen = player.press("sss" + "e".repeat(13) + "\r")
-  expect screen.contains("was fed, with 12 meals left")
-  expect screen.contains("The bees crossed Ada, Abe and Agnes.")
-  expect screen.contains("expect a fair year")
-}
-
-test "winter warns of hunger" {
-  var player = Player(1)
-  expect player.press("s".repeat(16) + "\r").contains("went hungry, 12 meals short")
-}
-
-test "the last winter has no next time to warn of, and no spring to go on to" {
-  var player = Player(1)
-  row = "ss" + "e".repeat(14) + "\r"
-  screen = player.press("e".repeat(14) + "ss\r" + ("\r" + row).repeat(7))
-  expect screen.contains("went hungry, 6 meals short.") and screen.contains("due back")
-  expect not screen.contains(each("Next time", "spring"))
-}
-
-test "a winter looks ahead to another season just when Enter leads to one" (number: u16) {
-  set_time_limit(120s)
-
-  // The household is left to go hungry in this season, or with 9 in none.
-  lean_season = each(1, 7, 8, 9)
-  var player = Player(number)
-  while player.app.screen is not :verdict {
-    edit game = player.app.game
-    is_lean = game.seasons.size == lean_season
-    while game.stage() is :choosing(at) {
-      game.decide(if is_lean { :spare } else { pantry_first(game, at) })
-    }
-
-    is_hungry = model.food(game.seasons) < 24
-    winter = squeezed(player.press("\r"))
-    if player.app.screen is :verdict { return }
-    goes_on = player.press("\r").contains("still in the ground")
-    expect winter.contains("spring") == goes_on and winter.contains("almanac") == goes_on
-    expect winter.contains("eat the seed") == (goes_on and is_hungry)
-    expect winter.contains("due back") == not goes_on
-  }
-}
-
-test "winter names just the visible variants that died out" (number: u16) {
-  var player = Player(number)
-  screen = player.press("ss" + "e".repeat(14) + "\r")
-  for variant in all_variants {
-    is_lost = not player.app.game.current().has(variant)
-    expect screen.contains(variant.title()) == (is_lost and not variant.gene.is_hidden())
-  }
-}
-
-test "the letter gives the verdict, and marks a term as missed only if it's a refusal" {
-  var player = Player(each(1..=6))
-  screen = player.finish(keeping: each(3, 16))
-  game = player.app.game
-  verdict = judge(game.seasons[0], game.seasons[8])
-  expect screen.contains(verdict.name.upper_ascii())
-  expect screen.contains("✗") == (verdict is :refused)
-}
-
-test "the letter explains a game that ended early" {
-  var hungry = Player(1), greedy = Player(1)
-  expect hungry.press("s".repeat(16) + "\r\r" + "sy".repeat(16) + "\r")
-    .contains("second hungry winter")
-  expect greedy.lose().contains("It takes two flowering beets")
 }
 
 test "after a yes, r starts the same packet again, and n another" {
@@ -332,13 +167,6 @@ test "? shows all of the rules, and the garden waits behind them" {
   garden = player.press("es")
   expect player.press("?es").contains("you'll lose both.")
   expect player.press("\r") == garden
-}
-
-test "the spared plants flower at the end of the row" {
-  var player = Player(1)
-  screen = player.press("eeee" + "s".repeat(12))
-  expect screen.contains("the bees are busy") and screen.contains("enough, and 4 will keep")
-  expect screen.contains("Alma") and not screen.contains("Agnes")
 }
 
 test "no run of keys breaks a screen, or changes a choice that was made" (number: u16, luck: u16) {

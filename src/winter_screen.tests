@@ -1,8 +1,62 @@
-import ./gardeners { watch_crossing_game, watch_random_game }
+import ./gardeners { pantry_first, watch_crossing_game, watch_random_game }
 import ./genes { Gene }
 import ./model
 import ./pages { drawn, read_rows, squeezed }
 import ./plant { Parents }
+import ./players { Player }
+
+test "winter reports the meals, the parents and the weather to come" {
+  var player = Player(1)
+  screen = player.press("sss" + "e".repeat(13) + "\r")
+  expect screen.contains("was fed, with 12 meals left")
+  expect screen.contains("The bees crossed Ada, Abe and Agnes.")
+  expect screen.contains("expect a fair year")
+}
+
+test "winter warns of hunger" {
+  var player = Player(1)
+  expect player.press("s".repeat(16) + "\r").contains("went hungry, 12 meals short")
+}
+
+test "the last winter has no next time to warn of, and no spring to go on to" {
+  var player = Player(1)
+  row = "ss" + "e".repeat(14) + "\r"
+  screen = player.press("e".repeat(14) + "ss\r" + ("\r" + row).repeat(7))
+  expect screen.contains("went hungry, 6 meals short.") and screen.contains("due back")
+  expect not screen.contains(each("Next time", "spring"))
+}
+
+test "a winter looks ahead to another season just when Enter leads to one" (number: u16) {
+  set_time_limit(120s)
+
+  // The household is left to go hungry in this season, or with 9 in none.
+  lean_season = each(1, 7, 8, 9)
+  var player = Player(number)
+  while player.app.screen is not :verdict {
+    edit game = player.app.game
+    is_lean = game.seasons.size == lean_season
+    while game.stage() is :choosing(at) {
+      game.decide(if is_lean { :spare } else { pantry_first(game, at) })
+    }
+
+    is_hungry = model.food(game.seasons) < 24
+    winter = squeezed(player.press("\r"))
+    if player.app.screen is :verdict { return }
+    goes_on = player.press("\r").contains("still in the ground")
+    expect winter.contains("spring") == goes_on and winter.contains("almanac") == goes_on
+    expect winter.contains("eat the seed") == (goes_on and is_hungry)
+    expect winter.contains("due back") == not goes_on
+  }
+}
+
+test "winter names just the visible variants that died out" (number: u16) {
+  var player = Player(number)
+  screen = player.press("ss" + "e".repeat(14) + "\r")
+  for variant in all_variants {
+    is_lost = not player.app.game.current().has(variant)
+    expect screen.contains(variant.title()) == (is_lost and not variant.gene.is_hidden())
+  }
+}
 
 fn check_report(game: Game) {
   number = game.seasons.size - 1
