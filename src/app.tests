@@ -10,7 +10,7 @@ test "a held key can't eat the last two parents" {
   expect player.press("ss\r").contains("The bees crossed Ava and Aziz.")
 }
 
-test "nor can one starve the household" {
+test "a held key can't starve the household" {
   var player = Player(1)
   _ = player.press("s".repeat(16) + "\r\r")
   expect player.press("s".repeat(30)).contains("If you spare this one")
@@ -23,7 +23,7 @@ fn Player.scrape_through(edit self, until_season: Int) {
   for _ in 2..until_season { _ = @press("ss" + "e".repeat(14) + "\r\r") }
 }
 
-test "it asks before sparing a plant that the household needs, though others could still feed it" {
+test "the game asks before sparing a plant that the household needs, though others could feed it" {
   // The row has 14 meals and the pantry 12, so both parents have to be among those that make one.
   var player = Player(251)
   player.scrape_through(until_season: 5)
@@ -32,7 +32,7 @@ test "it asks before sparing a plant that the household needs, though others cou
   expect player.press("nesseeeeee\r").contains("The household was fed")
 }
 
-test "it asks before eating the only plant that the household could do without" {
+test "the game asks before eating the only plant that the household could do without" {
   // The household is two meals short, and the last three plants make one, two and two.
   var player = Player(65)
   player.scrape_through(until_season: 4)
@@ -123,7 +123,7 @@ test "n and r do nothing behind the rules, and a retry forgets what the lens sho
   expect garden.contains("lens (3 left)")
 }
 
-test "the question has room for the largest packet's number" {
+test "the question about starting afresh has room for the largest packet's number" {
   var player = Player(Int.max_value())
   _ = player.lose()
   question = question_in(player.press(each("n", "r")))

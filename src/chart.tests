@@ -73,7 +73,7 @@ test "each share is rounded by itself, with a half going up, during a game and a
   expect read_rows(final, 29, 46)[12..14] == ["Matted", "▂▁ 3%"]
 }
 
-test "Escape or f goes back from either page, and the chart opens afresh" {
+test "Escape or f closes either page of the chart, and it then opens afresh" {
   var player = with_bea_up()
   garden = player.press("")
   chart = player.press("f")
@@ -154,7 +154,7 @@ test "the arrows move over the family chart, and stop at its edges" {
   expect player.press(down + left.repeat(20)).contains("Bea, child of A")
 }
 
-test "the last page marks every variant that was lost, and leads back to the letter" {
+test "the page of variants marks every variant that was lost, and leads back to the letter" {
   var player = Player(1)
   _ = player.finish(keeping: 3)
   screen = player.press("\r\r")
@@ -182,7 +182,7 @@ test "f and Escape do nothing after the game" {
   expect page.contains("n new packet") and player.press(each("f", escape)) == page
 }
 
-test "the garden and the crossing page name the key, and no list of keys is cut off" {
+test "the garden and the crossing page name the chart's key, and no list of keys is cut off" {
   var player = Player(91)
   expect player.rows_after("")[23]
     == "e eat it s spare it to flower l lens (3 left) f chart ? rules q quit"
@@ -237,7 +237,7 @@ fn in_last_season() -> Player {
 
 const ended_legend = "x died ✿ spared o eaten The arrow keys choose a plant."
 
-test "after LOST, both pages say that the strain ended" {
+test "after LOST, both pages of the chart say that the strain ended" {
   var player = Player(91)
   expect player.lose().contains("LOST")
   chart = player.rows_after("\r")
@@ -250,7 +250,7 @@ test "after LOST, both pages say that the strain ended" {
   expect variants.sum(row => row.count("▂ 25%")) == 36
 }
 
-test "so do they after EATEN, but not until the seed is gathered" {
+test "after EATEN, the chart says that the strain ended, but not until the seed is gathered" {
   var player = Player(91)
   _ = player.press("s".repeat(16) + "\r\r" + "sy".repeat(16))
   for key in ["f", "\r"] { expect not player.press(key).contains("ended") }

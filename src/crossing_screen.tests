@@ -30,7 +30,7 @@ const unknown: List<Text> = [
   "Crown ? may shield from mildew",
 ]
 
-test "the page opens on the first spared plant, and the arrows stop at the ends" {
+test "the crossing page opens on the first spared plant, and the arrows stop at the ends" {
   var player = with_the_four()
   first = player.press("h")
   expect first.contains("Ada, from the library's packet") and player.press(left) == first
@@ -43,7 +43,7 @@ test "the page opens on the first spared plant, and the arrows stop at the ends"
   expect player.press("h") == first
 }
 
-test "it marks the variants that no other spared plant carries" {
+test "the crossing page marks the variants that no other spared plant carries" {
   var player = with_the_four()
   expect marked(player.frame_after("h"), "!") == "Giant Giant"  // Ada has two copies.
   expect marked(player.frame_after(right), "!") == "Steady"
@@ -80,7 +80,7 @@ test "h does nothing while a plant is up, or if gathering the seed would lose th
   expect player.press("h") == before and not before.contains("by hand")
 }
 
-test "a first hungry winter doesn't keep the page shut" {
+test "a first hungry winter doesn't keep the crossing page shut" {
   var player = Player(91)
   expect player.press("s".repeat(16)).contains("h cross by hand")
   expect player.press("h").contains("Flower 1 of 16")
@@ -169,7 +169,7 @@ test "a cross that was refused can take the place of one that's taken back" {
   expect player.crosses_listed() == ["Ada with Agnes"]
 }
 
-test "leaving the page keeps the crosses, and drops a half-made one" {
+test "leaving the crossing page keeps the crosses, and drops a half-made one" {
   var player = with_the_four()
   _ = player.press("h")
   _ = player.cross(ada, amos)
@@ -180,7 +180,7 @@ test "leaving the page keeps the crosses, and drops a half-made one" {
   expect player.press(each("e", "s")) == reopened
 }
 
-test "the page waits behind the rules, and behind the question about quitting" {
+test "the crossing page waits behind the rules, and behind the question about quitting" {
   var player = with_the_four()
   half_made = player.press("h " + right)
   expect player.press(each("?", "q")) != half_made and not player.session.has_quit()
@@ -214,7 +214,7 @@ fn Player.look_for(edit self, text: Str) -> Text {
   screen
 }
 
-test "it says whether the two are siblings, or half siblings" {
+test "the crossing page says whether two plants are siblings, or half siblings" {
   var player = with_the_four()
   expect player.press("\r\r" + "s".repeat(16) + "h ").contains("Bea, child of Amos and Ada")
   expect player.look_for("Basil, child of Ada and Amos").contains("are siblings")
@@ -233,7 +233,7 @@ test "no two plants from the library's packet are called siblings" {
   }
 }
 
-test "a cross is named in winter, and its seeds on their cards, on this page and on the chart" {
+test "a cross is named in winter, and its seeds in the garden, on the crossing page and the chart" {
   var player = with_the_four()
   _ = player.press("h")
   _ = player.cross(ada, amos)

@@ -88,7 +88,9 @@ fn check_generations(rows: [Text], game: Game) {
   expect rows[under_last + Int(has_ended)..19].all(row => row.is_empty())
 }
 
-test "each row has its weather, and every plant's fate in that plant's place" (number: u16) {
+test "each row of the chart has its weather, and every plant's fate in that plant's place" (
+  number: u16,
+) {
   // The second of these games ends early.
   for game in [random_game(number), play(number, (_, _) => :spare)] {
     rows =

@@ -43,7 +43,7 @@ test "hungry winters count even if they're years apart" {
   expect game.stage() == :failed(:seed_eaten)
 }
 
-test "the last winter counts too" {
+test "a second hungry winter ends the game even after the eighth season" {
   game = play(1, (now, at) => if now.seasons.size >= 7 { :spare } else { pantry_first(now, at) })
   expect game.stage() == :failed(:seed_eaten) and game.seasons.size == 8
 }

@@ -165,7 +165,7 @@ test "the garden matches the game after every move" (number: u16) {
   })
 }
 
-test "so does the garden of a household that has gone hungry, or of an inbred strain" {
+test "the garden matches a game with a hungry household and an inbred strain" {
   var game = Game.new(each(1..=4))
   while game.stage() is :choosing(_) | :harvested {
     check_garden(game)
@@ -180,7 +180,7 @@ test "so does the garden of a household that has gone hungry, or of an inbred st
   expect game.seasons[0].is_hungry() and game.current().plants.any(plant => model.is_inbred(plant))
 }
 
-test "so does a garden in which every plant is eaten" {
+test "the garden matches a game in which every plant is eaten" {
   var game = Game.new(each(1..=4))
   while game.stage() is :choosing(_) {
     game.decide(:eat)

@@ -139,7 +139,9 @@ fn try_things(edit player: Player, edit rng: Rng) -> Expected {
   expected
 }
 
-test "the page follows its keys in every season, and only the final crosses count" (number: u16) {
+test "the crossing page follows its keys in every season, and only the final crosses count" (
+  number: u16,
+) {
   set_time_limit(120s)
 
   // The second game has the same choices and final crosses, but nobody looks or takes anything

@@ -1,7 +1,7 @@
 import ./pages { drawn, squeezed }
 
 // The numbers are written out here, as they are in the claims that hold the library to them.
-test "the page gives the terms that the library and the household keep to" {
+test "the page of rules gives the terms that the library and the household keep to" {
   var page = Frame.new((paint.page_columns, paint.page_rows))
   draw(edit page, 4321)
   rules = page.text().words().list().join(" ")
@@ -15,7 +15,7 @@ test "the page gives the terms that the library and the household keep to" {
   )
 }
 
-test "the page explains crossing by hand, and has room for every word" {
+test "the page of rules explains crossing by hand, and has room for every word" {
   rules = squeezed(drawn((edit page) => draw(edit page, 4321)).text())
   expect rules.contains("h lets you make up to 4 crosses by hand.")
     and rules.contains("sets 2 seeds")
@@ -23,6 +23,6 @@ test "the page explains crossing by hand, and has room for every word" {
   for (title, text) in sections { expect rules.contains("{title} {text}") }
 }
 
-test "the page names the key for the family chart" {
+test "the page of rules names the key for the family chart" {
   expect drawn((edit page) => draw(edit page, 4321)).text().contains("f opens the family chart")
 }

@@ -39,7 +39,7 @@ test "each variant has its share in every generation, and its percentage in the 
   }
 }
 
-test "the page says that the strain ended just when no packet went back" (number: u16) {
+test "the page of variants says that the strain ended just when no packet went back" (number: u16) {
   set_time_limit(120s)
   game = neglected_game(number, from_season: each(1..=9), each(Choice.all))
   ending = "The strain ended in season {game.seasons.size}, and none of these variants went on."
@@ -79,7 +79,7 @@ test "during a game, a hidden variant has a bar only where the weather showed it
   _ = watch_game_in_progress(number, game => check_so_far(game))
 }
 
-test "nor is it called lost, even in a year that shows its gene" {
+test "during a game, a hidden variant isn't called lost, even in a year that shows its gene" {
   // Two parents a year lose most of their variants, and every threat comes in eight seasons.
   ended = play(1, (game, _) => {
     check_so_far(game)

@@ -130,7 +130,9 @@ test "every winter's report matches the season that ended and the seed that it l
   expect winters > 0
 }
 
-test "so does the report after sparing as few plants as can be, or as many" (number: u16) {
+test "the winter report matches a season that spared as few plants as can be, or as many" (
+  number: u16,
+) {
   var game = Game.new(number)
   spared = each(2, 12, 16)
   while game.stage() is :choosing(at) {
@@ -141,13 +143,13 @@ test "so does the report after sparing as few plants as can be, or as many" (num
   check_report(game)
 }
 
-test "so does the report of a season with hand crosses" (number: u16) {
+test "the winter report matches a season with hand crosses" (number: u16) {
   _ = watch_crossing_game(number, game => if game.stage() is :choosing(_) | :returned {
     check_report(game)
   })
 }
 
-test "it has room for 16 flowers and four crosses" (number: u16) {
+test "the winter report has room for 16 flowers and four crosses" (number: u16) {
   var game = Game.new(number)
   while game.stage() is :choosing(_) { game.decide(:spare) }
   for at in 0..4 {
