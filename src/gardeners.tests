@@ -9,15 +9,26 @@ import ./sight { Lens }
 import ./verdict { total_score }
 
 // Plays until the game is over. `choose` is given the position of the plant that's up.
-pub fn play(packet_number: Int, choose: fn(Game, Size) -> Choice) -> Game {
+// `between_moves` has the game at its start and after every move, and may cross plants by hand.
+fn play_out(
+  packet_number: Int,
+  choose: fn(Game, Size) -> Choice,
+  between_moves: fn(edit Game),
+) -> Game {
   var game = Game.new(packet_number)
   loop {
+    between_moves(edit game)
     match game.stage() {
       :choosing(at) => game.decide(choose(game, at))
       :harvested => game.end_season()
       :returned | :failed(_) => return game
     }
   }
+}
+
+// A finished game, with no hand cross.
+pub fn play(packet_number: Int, choose: fn(Game, Size) -> Choice) -> Game {
+  play_out(packet_number, choose, (edit _) => {})
 }
 
 // Eats until the household is fed, and spares the rest, but always keeps two parents.
@@ -75,23 +86,22 @@ pub fn careful(game: Game, at: Size) -> Choice {
   if looks + 4 * last_copies + shields - 2 * softness + behind >= -2 { :spare } else { :eat }
 }
 
-// A finished game, by a gardener who chooses at random, but eats more while the household is
-// hungry. `watch` sees the game at its start, and after every move.
+// Chooses at random, but eats more while the household is hungry, and always keeps two parents.
+fn at_random(season: Season, edit rng: Rng) -> Choice {
+  if season.count(:spared) + season.count(:waiting) <= 2 { return :spare }
+  appetite = if season.is_hungry() { 3 } else { 1 }
+  if rng.below(4) < appetite { :eat } else { :spare }
+}
+
+// A finished game, by a gardener who chooses at random. `watch` sees the game at its start, and
+// after every move.
 pub fn watch_random_game(packet_number: Int, watch: fn(Game)) -> Game {
-  var game = Game.new(packet_number), rng = random.new(packet_number)
-  loop {
-    watch(game)
-    season = game.current()
-    match game.stage() {
-      :choosing(_) if season.count(:spared) + season.count(:waiting) <= 2 => game.decide(:spare)
-      :choosing(_) => {
-        appetite = if season.is_hungry() { 3 } else { 1 }
-        game.decide(if rng.below(4) < appetite { :eat } else { :spare })
-      }
-      :harvested => game.end_season()
-      :returned | :failed(_) => return game
-    }
-  }
+  var rng = random.new(packet_number)
+  play_out(
+    packet_number,
+    (game, _) => at_random(game.current(), edit rng),
+    (edit game) => watch(game),
+  )
 }
 
 pub fn random_game(packet_number: Int) -> Game {
@@ -120,35 +130,29 @@ pub fn cross_at_random(edit game: Game, edit rng: Rng) {
 // A finished game, by a gardener who fills the pantry first, and then crosses by hand at random.
 // `watch` sees the game at the end of each season, and again once its seed has been gathered.
 pub fn watch_crossing_game(packet_number: Int, watch: fn(Game)) -> Game {
-  var game = Game.new(packet_number), rng = random.new(packet_number)
-  while game.stage() is :choosing(_) | :harvested {
-    while game.stage() is :choosing(at) { game.decide(pantry_first(game, at)) }
+  var rng = random.new(packet_number), was_at_flowers = false
+  play_out(packet_number, pantry_first, (edit game) => {
+    is_at_flowers = game.stage() is :harvested
     cross_at_random(edit game, edit rng)
-    watch(game)
-    game.end_season()
-    watch(game)
-  }
-
-  game
+    if is_at_flowers or was_at_flowers { watch(game) }
+    was_at_flowers = is_at_flowers
+  })
 }
 
 // The same gardener's game, but `watch` sees it only while it's on: with one plant of each row up,
 // chosen at random, and at the flowers.
 pub fn watch_game_in_progress(packet_number: Int, watch: fn(Game)) -> Game {
-  var game = Game.new(packet_number), rng = random.new(packet_number)
-  while game.stage() is :choosing(_) | :harvested {
-    watched = rng.below(16)
-    while game.stage() is :choosing(at) {
-      if at == watched { watch(game) }
-      game.decide(pantry_first(game, at))
+  var rng = random.new(packet_number)
+  var watched = rng.below(16)
+  play_out(packet_number, pantry_first, (edit game) => match game.stage() {
+    :choosing(at) => if at == watched { watch(game) }
+    :harvested => {
+      cross_at_random(edit game, edit rng)
+      watch(game)
+      watched = rng.below(16)
     }
-
-    cross_at_random(edit game, edit rng)
-    watch(game)
-    game.end_season()
-  }
-
-  game
+    :returned | :failed(_) => {}
+  })
 }
 
 // Four plants, of which the first and the third have Honey and Deep.
