@@ -8,15 +8,15 @@ import ./pages { drawn, read_cells, read_rows }
 import ./plant { Plant }
 import ./season { Choice }
 
-fn chart_lines(game: Game, chosen: Place) -> List<Text> {
-  var page = Frame.new((paint.page_columns, paint.page_rows))
-  draw(edit page, game, chosen, Lens())
-  page.text().lines().map(line => "{line}")
+const first_plant = Place { generation: 0, at: 0 }
+
+fn chart(game: Game, chosen: Place, lens: Lens = Lens()) -> Frame {
+  drawn((edit page) => draw(edit page, game, chosen, lens))
 }
 
 test "each generation's row has its plants' fates, its averages and its variety" {
   game = play(each(1..=3), (now, at) => keep_best(now, at, 6))
-  lines = chart_lines(game, Place { generation: 0, at: 0 })
+  lines = read_rows(chart(game, first_plant))
   for generation, season in game.seasons {
     line = lines[2 + 2 * generation]
     expect line.count("✿") == season.count(:spared) and line.count("x") == season.count(:died)
@@ -35,7 +35,7 @@ test "each generation's row has its plants' fates, its averages and its variety"
 
 test "a variant is only called lost above the first generation that lacks it" {
   game = play(each(1..=3), (now, at) => keep_best(now, at, 6))
-  lines = chart_lines(game, Place { generation: 0, at: 0 })
+  lines = read_rows(chart(game, first_plant))
   for generation in 1..game.seasons.size {
     lost = all_variants.filter(variant => {
       game.seasons.find_where(season => not season.has(variant)) == generation
@@ -93,8 +93,7 @@ test "each row of the chart has its weather, and every plant's fate in that plan
 ) {
   // The second of these games ends early.
   for game in [random_game(number), play(number, (_, _) => :spare)] {
-    rows =
-      read_rows(drawn((edit page) => draw(edit page, game, Place { generation: 0, at: 0 }, Lens())))
+    rows = read_rows(chart(game, first_plant))
     expect rows[1] == "Flavor Size Earliness Variety"
     returned = if game.seasons.size == 9 { "• returned " } else { "" }
     expect rows[22] == "x died ✿ spared o eaten {returned}The arrow keys choose a plant."
@@ -118,7 +117,7 @@ test "the chosen plant has its own name, both parents, its traits and both copie
   }
 
   chosen = Place { generation: each(0..9), at: each(0..16) }
-  rows = read_rows(drawn((edit page) => draw(edit page, game, chosen, Lens())))
+  rows = read_rows(chart(game, chosen))
   check_details(rows, game, chosen)
   plant = game.seasons[chosen.generation].plants[chosen.at]
   expect rows[21] == expected_hidden_genes(plant, _ => true)
@@ -130,24 +129,19 @@ fn expected_family(seasons: [Season], chosen: Place) -> List<Set<Size>> {
   family[chosen.generation].add(chosen.at)
   for generation in reverse 0..chosen.generation {
     for child in family[generation + 1].keys() {
-      family[generation].extend(couple_of(seasons, generation + 1, child))
+      family[generation].extend(model.parents(seasons[generation + 1].plants[child]))
     }
   }
 
   for generation in chosen.generation + 1..seasons.size {
-    for child in 0..16 {
-      if couple_of(seasons, generation, child).any(parent => family[generation - 1].has(parent)) {
+    for child, plant in seasons[generation].plants {
+      if model.parents(plant).any(parent => family[generation - 1].has(parent)) {
         family[generation].add(child)
       }
     }
   }
 
   family
-}
-
-fn couple_of(seasons: [Season], generation: Size, at: Size) -> List<Size> {
-  parents = seasons[generation].plants[at].seed.parents else panic("it was borrowed")
-  [parents.mother, parents.father]
 }
 
 fn check_family(page: Frame, game: Game, chosen: Place, family: [Set<Size>]) {
@@ -161,10 +155,11 @@ fn check_family(page: Frame, game: Game, chosen: Place, family: [Set<Size>]) {
   }
 
   for generation in 1..game.seasons.size {
+    row = game.seasons[generation].plants
     (parents, children) = (family[generation - 1], family[generation])
     for at in 0..16 {
       glyph = cells[1 + 2 * generation].get(11 + 2 * at)?.glyph else ' '
-      has_child = children.any(child => couple_of(game.seasons, generation, child).has(at))
+      has_child = children.any(child => model.parents(row[child]).has(at))
       expect (glyph is '│' | '┼' | '┤' | '├' | '┴' | '┘' | '└') == (parents.has(at) and has_child)
       expect (glyph is '│' | '┼' | '┤' | '├' | '┬' | '┐' | '┌') == children.has(at)
     }
@@ -174,7 +169,7 @@ fn check_family(page: Frame, game: Game, chosen: Place, family: [Set<Size>]) {
 test "just the chosen plant's family is lit, and joined by lines" {
   game = random_game(2)
   chosen = Place { generation: each(0, 1, 4, 7, 8), at: each(0..16) }
-  page = drawn((edit blank) => draw(edit blank, game, chosen, Lens()))
+  page = chart(game, chosen)
   check_family(page, game, chosen, expected_family(game.seasons, chosen))
 }
 
@@ -186,7 +181,7 @@ test "during a game, a plant that hasn't come up only counts in its row's figure
     row = game.current().plants
     for generation in [last, rng.below(last + 1)] {
       chosen = Place { generation, at: rng.below(16) }
-      page = drawn((edit blank) => draw(edit blank, game, chosen, Lens()))
+      page = chart(game, chosen)
       rows = read_rows(page)
       check_generations(rows, game)
       expect rows[22].starts_with("x died ✿ spared o eaten • growing ")
@@ -226,7 +221,7 @@ test "during a game, a plant shows what its own weather or this season's lens re
     lens.examine(looked_at)
     for generation, season in game.seasons {
       at = if rng.below(2) == 0 { looked_at } else { rng.below(16) }
-      page = drawn((edit blank) => draw(edit blank, game, Place { generation, at }, lens))
+      page = chart(game, Place { generation, at }, lens)
       genes = expected_hidden_genes(season.plants[at], gene => {
         game.weather[generation].map(threat => model.hidden_gene(threat)) == gene
           or (generation == game.seasons.size - 1 and at == looked_at)
@@ -269,7 +264,7 @@ test "however a game ends, the chart counts as lost every variant that didn't go
 ) {
   set_time_limit(120s)
   game = neglected_game(number, from_season: each(1..=9), each(Choice.all))
-  page = drawn((edit blank) => draw(edit blank, game, Place { generation: 0, at: 0 }, Lens()))
+  page = chart(game, first_plant)
   rows = read_rows(page)
   check_generations(rows, game)
 
@@ -292,8 +287,8 @@ test "what the chart says of a past season during a game is still true at the en
     past = game.seasons.size - 1
     if past == 0 { return }
     chosen = Place { generation: rng.below(past), at: rng.below(16) }
-    early = drawn((edit blank) => draw(edit blank, game, chosen, Lens()))
-    final = drawn((edit blank) => draw(edit blank, ended, chosen, Lens()))
+    early = chart(game, chosen)
+    final = chart(ended, chosen)
     expect read_rows(early, 0, notes_column)[..1 + 2 * past]
       == read_rows(final, 0, notes_column)[..1 + 2 * past]
 

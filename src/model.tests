@@ -115,7 +115,7 @@ pub fn introduction(row: [Plant], generation: Size, at: Size) -> Text {
 }
 
 // The mother's position and the father's, or neither for a plant from the library's packet.
-pub fn parents(plant: Plant) -> List<Int> {
+pub fn parents(plant: Plant) -> List<Size> {
   pair = plant.seed.parents else return []
   [pair.mother, pair.father]
 }

@@ -2,9 +2,7 @@ import ./pages { drawn, squeezed }
 
 // The numbers are written out here, as they are in the claims that hold the library to them.
 test "the page of rules gives the terms that the library and the household keep to" {
-  var page = Frame.new((paint.page_columns, paint.page_rows))
-  draw(edit page, 4321)
-  rules = page.text().words().list().join(" ")
+  rules = squeezed(drawn((edit page) => draw(edit page, 4321)).text())
   expect rules.starts_with("Save Seed or Eat It Packet 4321 ")
   expect rules.contains("lent you 16 beet seeds, and wants a healthy strain back in 8 seasons.")
   expect rules.contains("needs 24 meals a season, and 12 more will keep.")
