@@ -7,7 +7,7 @@ import ./paint { bar, caution, good, muted, run, strong }
 import ./plant { Plant }
 import ./portrait
 import ./season { Season }
-import ./sight { Lens, is_known }
+import ./sight { Lens, is_revealed_in_plant }
 import ./verdict { total_score }
 import ./words { average, effect, parentage, plant_name }
 
@@ -58,7 +58,7 @@ fn draw_genes(edit page: Frame, season: Season, at: Size, lens: Lens) {
   for gene in Gene.all {
     row = 6 + Int(gene)
     page.put(gene_column, row, gene.title, paint.trait_style(gene.affects))
-    if gene.shields_from is some(threat) and not is_known(gene, season, at, lens) {
+    if gene.shields_from is some(threat) and not is_revealed_in_plant(gene, season, at, lens) {
       page.put(gene_column + 9, row, "? may shield from {threat.name}", muted)
       continue
     }

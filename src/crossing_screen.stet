@@ -8,14 +8,14 @@ import ./paint { bad, blossom, caution, muted, plain, run, strong }
 import ./pairing { Pairing }
 import ./plant { Kinship, Seed, kinship }
 import ./season { Season }
-import ./sight { Lens, is_honest_sign, is_revealed }
+import ./sight { Lens, is_honest_sign, is_revealed_in_plant_spec }
 import ./words { cross_name, effect, listed, plant_name }
 
 // The plant at this position has the variant, and the weather or the lens has revealed it.
 spec fn may_show(variant: Variant, season: Season, at: Size, lens: Lens) -> Bool {
   season.plants.get(at) is some(plant)
     and plant.seed.genome.carries(variant)
-    and is_revealed(variant.gene, season.threat, at, lens)
+    and is_revealed_in_plant_spec(variant.gene, season.threat, at, lens)
 }
 
 pub fn draw(edit page: Frame, game: Game, pairing: Pairing, lens: Lens) {

@@ -8,7 +8,7 @@ import ./history { Link, Place, family_links, lost_between }
 import ./paint { bad, blossom, caution, good, muted, plain, run, strong }
 import ./plant { Fate }
 import ./season { Season }
-import ./sight { Lens, is_known, is_plain_to_see, is_revealed }
+import ./sight { Lens, is_revealed_in_plant, is_revealed_in_row_spec, is_revealed_in_plant_spec }
 import ./verdict { total_score, variety }
 import ./words { average, parentage, plant_name }
 
@@ -34,16 +34,18 @@ spec fn may_show(variant: Variant, game: Game, chosen: Place, lens: Lens) -> Boo
     and season.plants.get(chosen.at) is some(plant)
     and plant.seed.genome.carries(variant)
     and if chosen.generation == game.seasons.size - 1 {
-      is_revealed(variant.gene, season.threat, chosen.at, lens)
+      is_revealed_in_plant_spec(variant.gene, season.threat, chosen.at, lens)
     } else {
-      is_plain_to_see(variant.gene, season.threat)
+      is_revealed_in_row_spec(variant.gene, season.threat)
     }
 }
 
 pub fn draw(edit page: Frame, game: Game, chosen: Place, lens: Lens) {
   // During a game, the chart never names a variant that's still hidden.
   claim before Variant.title(variant) {
-    game.is_over() or is_plain_to_see(variant.gene, none) or may_show(variant, game, chosen, lens)
+    game.is_over()
+      or is_revealed_in_row_spec(variant.gene, none)
+      or may_show(variant, game, chosen, lens)
   }
 
   paint.heading(edit page, "The family chart", "Packet {game.packet_number}")
@@ -192,7 +194,7 @@ fn draw_chosen(edit page: Frame, game: Game, chosen: Place, lens: Lens) {
   // The lens knows a plant by its position in this season's row, and knows nothing of earlier ones.
   its_lens = if chosen.generation == game.seasons.size - 1 { lens } else { Lens() }
   hidden = Gene.all.filter(gene => gene.is_hidden()).map(gene => {
-    if not (game.is_over() or is_known(gene, season, chosen.at, its_lens)) {
+    if not (game.is_over() or is_revealed_in_plant(gene, season, chosen.at, its_lens)) {
       return "? {gene.name}"
     }
 

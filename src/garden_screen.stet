@@ -7,7 +7,7 @@ import ./genes { Threat, Variant, all_variants }
 import ./paint { bad, bar, blossom, caution, good, muted, plain, run, soil, strong }
 import ./plant { Fate }
 import ./season { Season, meals_needed, pantry_size }
-import ./sight { Lens, is_honest_sign, is_revealed, known_shields }
+import ./sight { Lens, is_honest_sign, is_revealed_in_plant_spec, known_shields }
 import ./verdict { variety }
 import ./words { effect, plant_name, weather_name }
 
@@ -17,7 +17,7 @@ const plot_width = 5
 spec fn may_show(variant: Variant, season: Season, lens: Lens) -> Bool {
   season.next_up() is some(at)
     and season.plants[at].seed.genome.carries(variant)
-    and is_revealed(variant.gene, season.threat, at, lens)
+    and is_revealed_in_plant_spec(variant.gene, season.threat, at, lens)
 }
 
 pub fn draw(edit page: Frame, game: Game, lens: Lens) {

@@ -3,7 +3,7 @@ import extra/tui { Run, Style }
 import ./genes { Variant }
 import ./paint { bad, caution, plain, run }
 import ./season { Season }
-import ./sight { Lens, is_on_show, is_plain_to_see, is_seen_on_another_spared }
+import ./sight { Lens, is_revealed_in_row, is_revealed_in_row_spec, is_seen_on_another_spared }
 import ./words { listed }
 
 pub table Mark        | sign: Str | style: Style {
@@ -18,10 +18,10 @@ pub table Mark        | sign: Str | style: Style {
 // crossing page.
 pub fn mark_of(variant: Variant, season: Season, at: Size, lens: Lens) -> Mark {
   // The other marks say what the rest of the row carries, which mustn't give away a hidden gene.
-  claim result is :safe | :unseen_elsewhere or is_plain_to_see(variant.gene, season.threat)
+  claim result is :safe | :unseen_elsewhere or is_revealed_in_row_spec(variant.gene, season.threat)
 
   if is_seen_on_another_spared(variant, season, at, lens) { return :safe }
-  if not is_on_show(variant.gene, season) { return :unseen_elsewhere }
+  if not is_revealed_in_row(variant.gene, season) { return :unseen_elsewhere }
   if season.is_spared(at) { return :only_spared_carrier }
 
   // The plant that's up is one of these.

@@ -1,4 +1,7 @@
 // What the gardener can tell about a plant's genes while the game is on.
+//
+// A function named `x_spec` states the rule for claims, and `x` is the code that's proved to agree
+// with it. Keep the two apart, or one slip would change both.
 import ./genes { Gene, Threat, Variant }
 import ./season { Season }
 
@@ -24,9 +27,8 @@ pub fn Lens.examine(edit self, at: Size) {
   @examined.push(at)
 }
 
-// Whether the gardener may see this gene in every plant, in a year that has this threat. This is
-// for claims, so keep it apart from the code below.
-pub spec fn is_plain_to_see(gene: Gene, threat: Threat?) -> Bool {
+// Whether the gardener may see this gene in every plant, in a year that has this threat.
+pub spec fn is_revealed_in_row_spec(gene: Gene, threat: Threat?) -> Bool {
   match gene {
     :roots => threat == :drought
     :leaves => threat == :rust
@@ -36,16 +38,21 @@ pub spec fn is_plain_to_see(gene: Gene, threat: Threat?) -> Bool {
 }
 
 // Whether the gardener may see this gene in the plant at this position.
-pub spec fn is_revealed(gene: Gene, threat: Threat?, at: Int, lens: Lens) -> Bool {
-  is_plain_to_see(gene, threat) or any looked_at in lens.examined { looked_at == at }
+pub spec fn is_revealed_in_plant_spec(gene: Gene, threat: Threat?, at: Int, lens: Lens) -> Bool {
+  is_revealed_in_row_spec(gene, threat) or any looked_at in lens.examined { looked_at == at }
 }
 
 // Whether the gardener has been shown this variant in a spared plant, besides the one at `at`.
-spec fn is_known_to_be_spared(variant: Variant, season: Season, at: Int, lens: Lens) -> Bool {
+spec fn is_seen_on_another_spared_spec(
+  variant: Variant,
+  season: Season,
+  at: Int,
+  lens: Lens,
+) -> Bool {
   any other, plant in season.plants {
     other != at
       and plant.fate is :spared
-      and is_revealed(variant.gene, season.threat, other, lens)
+      and is_revealed_in_plant_spec(variant.gene, season.threat, other, lens)
       and plant.seed.genome.carries(variant)
   }
 }
@@ -60,19 +67,22 @@ pub spec fn is_honest_sign(
   at: Int,
   lens: Lens,
 ) -> Bool {
-  (sign == " ") == is_known_to_be_spared(variant, season, at, lens)
-    and (sign == " " or (sign == "?") != is_plain_to_see(variant.gene, season.threat))
+  (sign == " ") == is_seen_on_another_spared_spec(variant, season, at, lens)
+    and (sign == " " or (sign == "?") != is_revealed_in_row_spec(variant.gene, season.threat))
 }
 
 // A threat gives away the gene that shields from it, in every plant of that season.
-pub fn is_on_show(gene: Gene, season: Season) -> Bool {
+pub fn is_revealed_in_row(gene: Gene, season: Season) -> Bool {
+  claim result == is_revealed_in_row_spec(gene, season.threat)
+
   not gene.is_hidden() or gene.shields_from == season.threat
 }
 
-pub fn is_known(gene: Gene, season: Season, at: Size, lens: Lens) -> Bool {
-  claim result == is_revealed(gene, season.threat, at, lens)
+// The lens shows the rest, in the plants that it has been used on.
+pub fn is_revealed_in_plant(gene: Gene, season: Season, at: Size, lens: Lens) -> Bool {
+  claim result == is_revealed_in_plant_spec(gene, season.threat, at, lens)
 
-  is_on_show(gene, season) or lens.examined.has(at)
+  is_revealed_in_row(gene, season) or lens.examined.has(at)
 }
 
 // How many spared plants are known to have a shield from this threat.
@@ -81,18 +91,19 @@ pub fn known_shields(threat: Threat, season: Season, lens: Lens) -> Size {
   List.filled_by(season.plants.size, at => at).count(at => {
     plant = season.plants[at]
     plant.fate is :spared
-      and is_known(gene, season, at, lens)
+      and is_revealed_in_plant(gene, season, at, lens)
       and plant.seed.genome.shields(threat) > 0
   })
 }
 
 // Whether the gardener has been shown this variant in a spared plant, besides the one at `at`.
 pub fn is_seen_on_another_spared(variant: Variant, season: Season, at: Size, lens: Lens) -> Bool {
-  claim result == is_known_to_be_spared(variant, season, at, lens)
+  claim result == is_seen_on_another_spared_spec(variant, season, at, lens)
 
   for other, plant in season.plants {
     if other == at or plant.fate is not :spared { continue }
-    if plant.seed.genome.carries(variant) and is_known(variant.gene, season, other, lens) {
+    if plant.seed.genome.carries(variant)
+        and is_revealed_in_plant(variant.gene, season, other, lens) {
       return true
     }
   }

@@ -9,10 +9,11 @@ import ./players { Player }
 test "a hidden gene shows only under its own threat, or under the lens" {
   var lens = Lens()
   lens.examine(1)
-  expect Gene.all.filter(gene => not is_known(gene, small_row(none), 0, lens))
+  expect Gene.all.filter(gene => not is_revealed_in_plant(gene, small_row(none), 0, lens))
     == [:leaves, :roots, :crown]
-  expect Gene.all.filter(gene => not is_known(gene, small_row(:rust), 0, lens)) == [:roots, :crown]
-  expect Gene.all.all(gene => is_known(gene, small_row(none), 1, lens))
+  expect Gene.all.filter(gene => not is_revealed_in_plant(gene, small_row(:rust), 0, lens))
+    == [:roots, :crown]
+  expect Gene.all.all(gene => is_revealed_in_plant(gene, small_row(none), 1, lens))
 }
 
 test "the lens is good for three different plants" {

@@ -6,7 +6,7 @@ import ./genes { Gene, Variant, variants_of }
 import ./history { copies }
 import ./paint { bad, muted, plain, run }
 import ./season { Season }
-import ./sight { is_on_show, is_plain_to_see }
+import ./sight { is_revealed_in_row, is_revealed_in_row_spec }
 import ./words { effect }
 
 const all_copies = 2 * packet_size
@@ -14,8 +14,8 @@ const heights: [Str] = ["▁", "▂", "▃", "▄", "▅", "▆", "▇", "█"]
 
 // The variant is visible, or some season's weather has revealed it in a plant.
 spec fn may_show(variant: Variant, game: Game) -> Bool {
-  is_plain_to_see(variant.gene, none) or any season in game.seasons {
-    is_plain_to_see(variant.gene, season.threat) and season.has(variant)
+  is_revealed_in_row_spec(variant.gene, none) or any season in game.seasons {
+    is_revealed_in_row_spec(variant.gene, season.threat) and season.has(variant)
   }
 }
 
@@ -26,7 +26,7 @@ pub fn draw(edit page: Frame, game: Game) {
 
   // Nor does it count one in a season that kept it hidden.
   claim before copies(season, variant) {
-    game.is_over() or is_plain_to_see(variant.gene, season.threat)
+    game.is_over() or is_revealed_in_row_spec(variant.gene, season.threat)
   }
 
   paint.heading(edit page, "Every variant, season by season", "Packet {game.packet_number}")
@@ -53,10 +53,10 @@ pub fn draw(edit page: Frame, game: Game) {
 // It's none for a hidden variant, unless the game is over or that season's weather showed it in
 // some plant. So a hidden variant is never called lost during a game.
 fn known_copies(game: Game, season: Season, variant: Variant) -> Int? {
-  is_known = game.is_over()
+  is_counted = game.is_over()
     or not variant.gene.is_hidden()
-    or (is_on_show(variant.gene, season) and season.has(variant))
-  if is_known { copies(season, variant) } else { none }
+    or (is_revealed_in_row(variant.gene, season) and season.has(variant))
+  if is_counted { copies(season, variant) } else { none }
 }
 
 fn draw_variant(edit page: Frame, column: Int, row: Int, variant: Variant, game: Game) {
