@@ -100,7 +100,7 @@ pub fn App.end_winter(edit self) {
 
 pub fn App.has_progress_to_lose(self) -> Bool {
   match @game.stage() {
-    :choosing(at) => at > 0 or @game.seasons.size > 1
+    :choosing(at) => at > 0 or @game.generation() > 0
     :harvested => true
     // The last winter's report comes before the verdict.
     :returned | :failed(_) => @screen is :winter
@@ -123,13 +123,13 @@ pub fn App.open_family_chart(edit self) {
   }
 
   @chart = :family
-  @chosen = Place { generation: @game.seasons.size - 1, at }
+  @chosen = Place { generation: @game.generation(), at }
 }
 
 // The cursor stops at the chart's edges.
 pub fn App.move_on_chart(edit self, down: Int, right: Int) {
   @chosen = Place {
-    generation: (@chosen.generation + down).clamp(0, @game.seasons.size - 1),
+    generation: (@chosen.generation + down).clamp(0, @game.generation()),
     at: (@chosen.at + right).clamp(0, packet_size - 1),
   }
 }

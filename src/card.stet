@@ -15,7 +15,7 @@ pub const card_column = 26
 pub const gene_column = 45
 
 pub fn draw(edit page: Frame, game: Game, at: Size, lens: Lens) {
-  generation = game.seasons.size - 1
+  generation = game.generation()
   season = game.current()
   plant = season.plants[at]
   portrait.draw(edit page, 1, 3, plant, season.threat)

@@ -2,7 +2,7 @@
 import extra/tui { Frame }
 import ./breeding { Refusal, max_crosses, seeds_left_to_bees, spared_positions }
 import ./card { card_column }
-import ./game { Game, season_count }
+import ./game { Game, season_count, season_number }
 import ./genes { Trait, Variant }
 import ./paint { bad, blossom, caution, muted, plain, run, strong }
 import ./pairing { Pairing }
@@ -33,7 +33,7 @@ pub fn draw(edit page: Frame, game: Game, pairing: Pairing, lens: Lens) {
   spared = spared_positions(game.current().plants)
   paint.heading(
     edit page,
-    "Season {game.seasons.size} of {season_count}: crossing by hand",
+    "Season {season_number(game.generation())} of {season_count}: crossing by hand",
     "Flower {spared.count(at => at <= pairing.shown)} of {spared.size}",
   )
   page.put(1, 1, "Left and Right move along the flowers. f opens the chart.", muted)
@@ -50,7 +50,7 @@ fn draw_crosses(edit page: Frame, game: Game) {
   crosses = game.current().crosses
   page.put(1, 18, "Crosses: {crosses.size} of {max_crosses}", strong)
   for at, cross in crosses {
-    page.put(1, 19 + at, cross_name(game.seasons.size - 1, cross), plain)
+    page.put(1, 19 + at, cross_name(game.generation(), cross), plain)
   }
 
   page.put(card_column, 18, "{seeds_left_to_bees(crosses)} seeds are left to the bees.", plain)
@@ -58,7 +58,7 @@ fn draw_crosses(edit page: Frame, game: Game) {
 
 fn draw_pairing(edit page: Frame, game: Game, pairing: Pairing) {
   mother = pairing.mother else return page.put(card_column, 19, "No mother is picked.", muted)
-  picked = run("The mother is {plant_name(game.seasons.size - 1, mother)}.", blossom)
+  picked = run("The mother is {plant_name(game.generation(), mother)}.", blossom)
   if pairing.shown == mother { return page.put_row(card_column, 19, [picked]) }
 
   row = game.current().plants

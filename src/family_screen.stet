@@ -2,7 +2,7 @@
 // beside it what each generation gained and lost. During a game, it leaves out what the gardener
 // can't know yet.
 import extra/tui { Frame, Style }
-import ./game { Game, season_count }
+import ./game { Game, season_count, season_number }
 import ./genes { Gene, Trait, Variant }
 import ./history { Link, Place, family_links, lost_between }
 import ./paint { bad, blossom, caution, good, muted, plain, run, strong }
@@ -94,7 +94,7 @@ fn known_links(game: Game, chosen: Place) -> List<Link> {
 
 fn generation_title(generation: Size, season: Season) -> Text {
   if generation == season_count { return "Returned" }
-  "{generation + 1} {if season.threat is some(threat) { threat.name } else { "fair" }}"
+  "{season_number(generation)} {if season.threat is some(threat) { threat.name } else { "fair" }}"
 }
 
 fn draw_plants(
@@ -192,7 +192,7 @@ fn draw_chosen(edit page: Frame, game: Game, chosen: Place, lens: Lens) {
   ])
 
   // The lens knows a plant by its position in this season's row, and knows nothing of earlier ones.
-  its_lens = if chosen.generation == game.seasons.size - 1 { lens } else { Lens() }
+  its_lens = if chosen.generation == game.generation() { lens } else { Lens() }
   hidden = Gene.all.filter(gene => gene.is_hidden()).map(gene => {
     if not (game.is_over() or is_revealed_in_plant(gene, season, chosen.at, its_lens)) {
       return "? {gene.name}"

@@ -107,7 +107,13 @@ fn draw_weather(edit rng: Rng) -> List<Threat?> {
   fair + later
 }
 
-pub fn Game.current(self) -> read Season { @seasons[@seasons.size - 1] }
+// The latest season's position in `seasons`. The borrowed packet is generation 0.
+pub fn Game.generation(self) -> Size { @seasons.size - 1 }
+
+// The screens count seasons from 1.
+pub fn season_number(generation: Size) -> Int { generation + 1 }
+
+pub fn Game.current(self) -> read Season { @seasons[@generation()] }
 
 pub fn Game.stage(self) -> Stage {
   // The packet goes back after eight seasons, and never sooner.
@@ -141,7 +147,7 @@ pub fn Game.is_last_chance(self) -> Bool {
     terms.goes_hungry(@seasons[at].pantry, @seasons[at].plants)
   }
 
-  @seasons[..@seasons.size - 1].any(season => season.is_hungry())
+  @seasons[..@generation()].any(season => season.is_hungry())
 }
 
 pub fn Game.decide(edit self, choice: Choice) {
@@ -161,7 +167,7 @@ pub fn Game.decide(edit self, choice: Choice) {
     (old self).stage() == :choosing(at) or @current().plants[at] == plant
   }
 
-  @seasons[@seasons.size - 1].decide(choice)
+  @seasons[@generation()].decide(choice)
 }
 
 // Plants can be crossed by hand once all are decided, unless gathering the seed would lose the
@@ -196,7 +202,7 @@ pub fn Game.cross(edit self, pair: Parents) -> Refusal? {
       (old self).current().crosses
     }
 
-  @seasons[@seasons.size - 1].cross(pair)
+  @seasons[@generation()].cross(pair)
 }
 
 pub fn Game.take_back_cross(edit self) {
@@ -206,7 +212,7 @@ pub fn Game.take_back_cross(edit self) {
   claim @current().crosses
     == (old self).current().crosses[..max((old self).current().crosses.size - 1, 0)]
 
-  @seasons[@seasons.size - 1].take_back_cross()
+  @seasons[@generation()].take_back_cross()
 }
 
 // Feeds the household, crosses the spared plants and sows their seed.
@@ -244,7 +250,7 @@ pub fn Game.end_season(edit self) {
       and is_permutation(@current().plants.map(plant => plant.seed), packet)
   }
 
-  ended = @seasons[@seasons.size - 1]
+  ended = @seasons[@generation()]
   seeds = save_seed(ended.plants, ended.crosses, edit @rng) else {
     @failure = :too_few_parents
     return

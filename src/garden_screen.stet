@@ -2,7 +2,7 @@
 import extra/tui { Frame, Style }
 import ./breeding { min_parents }
 import ./card
-import ./game { Game, season_count }
+import ./game { Game, season_count, season_number }
 import ./genes { Threat, Variant, all_variants }
 import ./paint { bad, bar, blossom, caution, good, muted, plain, run, soil, strong }
 import ./plant { Fate }
@@ -35,7 +35,7 @@ pub fn draw(edit page: Frame, game: Game, lens: Lens) {
   if game.stage() is :choosing(at) {
     card.draw(edit page, game, at, lens)
   } else {
-    draw_flowering(edit page, game.current(), game.seasons.size - 1)
+    draw_flowering(edit page, game.current(), game.generation())
   }
 
   draw_household(edit page, game)
@@ -44,10 +44,9 @@ pub fn draw(edit page: Frame, game: Game, lens: Lens) {
 
 fn draw_header(edit page: Frame, game: Game) {
   season = game.current()
-  number = game.seasons.size
   paint.heading(
     edit page,
-    "Season {number} of {season_count}: {weather_name(season.threat)}",
+    "Season {season_number(game.generation())} of {season_count}: {weather_name(season.threat)}",
     "Variety {variety(season)} of {all_variants.size}",
   )
 
@@ -59,7 +58,8 @@ fn draw_header(edit page: Frame, game: Game) {
     page.put(1, 1, "Every seed came up.", good)
   }
 
-  forecast = if game.weather.get(number) is some(next) { weather_name(next) } else { "the library" }
+  next_weather = game.weather.get(game.generation() + 1)
+  forecast = if next_weather is some(threat) { weather_name(threat) } else { "the library" }
   paint.put_right(edit page, paint.page_columns - 1, 1, "Next: {forecast}", plain)
   paint.rule(edit page, 2)
 }

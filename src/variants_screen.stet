@@ -1,7 +1,7 @@
 // The family chart's second page: how common every variant was in each generation.
 import extra/tui { Frame, Style }
 import ./breeding { packet_size }
-import ./game { Game }
+import ./game { Game, season_number }
 import ./genes { Gene, Variant, variants_of }
 import ./history { copies }
 import ./paint { bad, muted, plain, run }
@@ -45,8 +45,8 @@ pub fn draw(edit page: Frame, game: Game) {
   if not game.is_over() {
     page.put(1, 22, "A hidden variant has a ? for each season whose weather didn't show it.", muted)
   } else if game.stage() is :failed(_) {
-    ending = "The strain ended in season {game.seasons.size}, and none of these variants went on."
-    page.put(1, 22, ending, bad)
+    number = season_number(game.generation())
+    page.put(1, 22, "The strain ended in season {number}, and none of these variants went on.", bad)
   }
 }
 
@@ -63,7 +63,7 @@ fn draw_variant(edit page: Frame, column: Int, row: Int, variant: Variant, game:
   counts = game.seasons.map(season => known_copies(game, season, variant))
   if counts.all(count => count is none) { return page.put(column, row, "?", muted) }
 
-  left = counts[counts.size - 1]
+  left = counts[game.generation()]
   page.put_row(column, row, [
     run(variant.title(), if left == 0 { bad } else { plain }),
     run(" {effect(variant)}", muted),

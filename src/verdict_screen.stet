@@ -1,6 +1,6 @@
 // How the loan ended, with each of the library's terms beside what the packet had.
 import extra/tui { Frame, Style }
-import ./game { Failure, Game }
+import ./game { Failure, Game, season_number }
 import ./genes { Threat, Trait, all_variants }
 import ./paint { bad, blossom, good, muted, plain, run, strong }
 import ./season { Season }
@@ -79,7 +79,7 @@ pub fn draw(edit page: Frame, game: Game) {
     :choosing(_) | :harvested => panic("the game isn't over")
   })
 
-  last_title = if is_returned { "Returned" } else { "Season {game.seasons.size}" }
+  last_title = if is_returned { "Returned" } else { "Season {season_number(game.generation())}" }
   paint.put_right(edit page, borrowed_end, 8, "Borrowed", muted)
   paint.put_right(edit page, last_end, 8, last_title, muted)
   draw_health(edit page, borrowed, last, is_returned)

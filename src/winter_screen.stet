@@ -1,7 +1,7 @@
 // The report between two seasons: how the household ate, and what the new seed has gained and lost.
 import extra/tui { Frame, Run, Style }
 import ./breeding { packet_size }
-import ./game { Game }
+import ./game { Game, season_number }
 import ./genes { Trait, Variant, all_variants, max_score }
 import ./history { lost_between }
 import ./paint { bad, bar, caution, good, muted, plain, run, soil, strong }
@@ -33,17 +33,18 @@ pub fn draw(edit page: Frame, game: Game) {
   // The report never names a hidden variant.
   claim before Variant.title(variant) { variant.gene is not :leaves | :roots | :crown }
 
-  number = game.seasons.size - 1
-  (ended, sown) = (game.seasons[number - 1], game.seasons[number])
-  paint.heading(edit page, "The winter after season {number}", "Packet {game.packet_number}")
+  ended_generation = game.generation() - 1
+  ended_number = season_number(ended_generation)
+  (ended, sown) = (game.seasons[ended_generation], game.current())
+  paint.heading(edit page, "The winter after season {ended_number}", "Packet {game.packet_number}")
   paint.rule(edit page, 1)
   for row, line in envelope { page.put(2, 3 + row, line, soil) }
-  page.put(6, 8, "harvest  {number}", muted)
-  draw_hand_crosses(edit page, ended, number - 1)
+  page.put(6, 8, "harvest  {ended_number}", muted)
+  draw_hand_crosses(edit page, ended, ended_generation)
 
   is_last = game.stage() is :returned
   paint.paragraph(edit page, text_column, 3, text_width, [household_news(ended, is_last)])
-  paint.paragraph(edit page, text_column, 6, text_width, [run(bees_news(sown, number - 1))])
+  paint.paragraph(edit page, text_column, 6, text_width, [run(bees_news(sown, ended_generation))])
   for wanted in Trait.all { draw_trait(edit page, 10 + Int(wanted), wanted, ended, sown) }
 
   left = variety(sown)
@@ -74,7 +75,7 @@ fn draw_hand_crosses(edit page: Frame, ended: Season, generation: Size) {
 }
 
 // A plant that was crossed by hand may be a parent of none of the bees' seeds.
-fn bees_news(sown: Season, generation: Size) -> Text {
+fn bees_news(sown: Season, ended_generation: Size) -> Text {
   var parents = Set<Size>()
   for plant in sown.plants {
     if plant.seed.parents is some(pair) and not plant.seed.is_hand_crossed {
@@ -82,7 +83,7 @@ fn bees_news(sown: Season, generation: Size) -> Text {
     }
   }
 
-  "The bees crossed {listed(parents.keys().sorted().map(at => plant_name(generation, at)))}."
+  "The bees crossed {listed(parents.keys().sorted().map(at => plant_name(ended_generation, at)))}."
 }
 
 fn draw_trait(edit page: Frame, row: Int, wanted: Trait, ended: Season, sown: Season) {
