@@ -8,7 +8,9 @@ import ./history { Link, Place, family_links, lost_between }
 import ./paint { bad, blossom, caution, good, muted, plain, run, strong }
 import ./plant { Fate }
 import ./season { Season }
-import ./sight { Lens, is_revealed_in_plant, is_revealed_in_row_spec, is_revealed_in_plant_spec }
+import ./sight {
+  Lens, is_revealed_in_plant_spec, is_revealed_in_row_spec, is_revealed_on_chart, is_yet_to_come_up,
+}
 import ./verdict { total_score, variety }
 import ./words { average, parentage, plant_name }
 
@@ -78,12 +80,6 @@ pub fn draw(edit page: Frame, game: Game, chosen: Place, lens: Lens) {
   symbols = fates.map(fate => symbol(fate, game.is_over()))
   legend = symbols.map(((glyph, meaning, _)) => "{glyph} {meaning}").reversed().join("  ")
   page.put(1, 22, "{legend}    The arrow keys choose a plant.", muted)
-}
-
-fn is_yet_to_come_up(game: Game, place: Place) -> Bool {
-  game.stage() is :choosing(up)
-    and place.at != up
-    and game.seasons[place.generation].plants[place.at].fate is :waiting
 }
 
 // A line would give away the parents of a plant that hasn't come up.
@@ -177,8 +173,7 @@ fn draw_chosen(edit page: Frame, game: Game, chosen: Place, lens: Lens) {
     return page.put(1, 20, "This plant hasn't come up yet.", plain)
   }
 
-  season = game.seasons[chosen.generation]
-  plant = season.plants[chosen.at]
+  plant = game.seasons[chosen.generation].plants[chosen.at]
 
   // This is set into the rule above the details, since neither of their lines always has room for
   // it.
@@ -191,13 +186,8 @@ fn draw_chosen(edit page: Frame, game: Game, chosen: Place, lens: Lens) {
     run(", {parentage(chosen.generation, plant)}: {scores}"),
   ])
 
-  // The lens knows a plant by its position in this season's row, and knows nothing of earlier ones.
-  its_lens = if chosen.generation == game.generation() { lens } else { Lens() }
   hidden = Gene.all.filter(gene => gene.is_hidden()).map(gene => {
-    if not (game.is_over() or is_revealed_in_plant(gene, season, chosen.at, its_lens)) {
-      return "? {gene.name}"
-    }
-
+    if not is_revealed_on_chart(gene, game, chosen, lens) { return "? {gene.name}" }
     [first, second] = genome.pair(gene)
     "{first.title()}/{second.title()} {gene.name}"
   })

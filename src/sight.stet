@@ -1,8 +1,10 @@
-// What the gardener can tell about a plant's genes while the game is on.
+// What the gardener can tell about the plants and their genes, in the garden and on the chart.
 //
 // A function named `x_spec` states the rule for claims, and `x` is the code that's proved to agree
 // with it. Keep the two apart, or one slip would change both.
+import ./game { Game }
 import ./genes { Gene, Threat, Variant }
+import ./history { Place }
 import ./season { Season }
 
 const looks_per_season = 3
@@ -83,6 +85,33 @@ pub fn is_revealed_in_plant(gene: Gene, season: Season, at: Size, lens: Lens) ->
   claim result == is_revealed_in_plant_spec(gene, season.threat, at, lens)
 
   is_revealed_in_row(gene, season) or lens.examined.has(at)
+}
+
+// The chart shows every gene once the game is over. Until then, the lens counts only in this
+// season's row, since it knows a plant by its position there.
+pub fn is_revealed_on_chart(gene: Gene, game: Game, place: Place, lens: Lens) -> Bool {
+  if game.is_over() { return true }
+  season = game.seasons[place.generation]
+  if place.generation == game.generation() {
+    is_revealed_in_plant(gene, season, place.at, lens)
+  } else {
+    is_revealed_in_row(gene, season)
+  }
+}
+
+// Whether the chart may say how many copies of the variant this season had. Until the game is over,
+// the weather has to have shown a hidden one in some plant, so it's never called lost.
+pub fn is_count_revealed(variant: Variant, game: Game, season: Season) -> Bool {
+  game.is_over()
+    or not variant.gene.is_hidden()
+    or (is_revealed_in_row(variant.gene, season) and season.has(variant))
+}
+
+// The chart keeps such a plant's parents, traits and genes to itself.
+pub fn is_yet_to_come_up(game: Game, place: Place) -> Bool {
+  game.stage() is :choosing(up)
+    and place.at != up
+    and game.seasons[place.generation].plants[place.at].fate is :waiting
 }
 
 // How many spared plants are known to have a shield from this threat.

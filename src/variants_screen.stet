@@ -6,7 +6,7 @@ import ./genes { Gene, Variant, variants_of }
 import ./history { copies }
 import ./paint { bad, muted, plain, run }
 import ./season { Season }
-import ./sight { is_revealed_in_row, is_revealed_in_row_spec }
+import ./sight { is_count_revealed, is_revealed_in_row_spec }
 import ./words { effect }
 
 const all_copies = 2 * packet_size
@@ -50,13 +50,8 @@ pub fn draw(edit page: Frame, game: Game) {
   }
 }
 
-// It's none for a hidden variant, unless the game is over or that season's weather showed it in
-// some plant. So a hidden variant is never called lost during a game.
 fn known_copies(game: Game, season: Season, variant: Variant) -> Int? {
-  is_counted = game.is_over()
-    or not variant.gene.is_hidden()
-    or (is_revealed_in_row(variant.gene, season) and season.has(variant))
-  if is_counted { copies(season, variant) } else { none }
+  if is_count_revealed(variant, game, season) { copies(season, variant) } else { none }
 }
 
 fn draw_variant(edit page: Frame, column: Int, row: Int, variant: Variant, game: Game) {
