@@ -18,8 +18,14 @@ const tree_column = 11
 const notes_column = 45
 const notes_width = 34
 
-// Where the columns of numbers end: one for each trait, and then the variety.
-const number_ends = [51, 58, 70, 79]
+// Where the columns of numbers end.
+const variety_end = 79
+
+table trait_end(wanted: Trait) -> Int {
+  :flavor    => 51
+  :size      => 58
+  :earliness => 70
+}
 
 table symbol(fate: Fate, is_over: Bool) -> (Str, Str, Style) {
   :spared  | _     => ("✿", "spared", blossom)
@@ -50,36 +56,61 @@ pub fn draw(edit page: Frame, game: Game, chosen: Place, lens: Lens) {
       or may_show(variant, game, chosen, lens)
   }
 
+  draw_heading(edit page, game)
+  draw_generations(edit page, game, chosen)
+  draw_losses(edit page, game)
+  paint.rule(edit page, 19)
+  draw_chosen(edit page, game, chosen, lens)
+  draw_legend(edit page, game)
+}
+
+fn draw_heading(edit page: Frame, game: Game) {
   paint.heading(edit page, "The family chart", "Packet {game.packet_number}")
   for wanted in Trait.all {
-    paint.put_right(edit page, number_ends[Int(wanted)], 1, wanted.title, paint.trait_style(wanted))
+    paint.put_right(edit page, trait_end(wanted), 1, wanted.title, paint.trait_style(wanted))
   }
 
-  paint.put_right(edit page, number_ends[3], 1, "Variety", plain)
+  paint.put_right(edit page, variety_end, 1, "Variety", plain)
+}
+
+// The rows in between are for the lines from parents to children, and for what was lost.
+fn row_of(generation: Size) -> Int { 2 + 2 * generation }
+
+fn draw_generations(edit page: Frame, game: Game, chosen: Place) {
   links = known_links(game, chosen)
   for generation, season in game.seasons {
-    row = 2 + 2 * generation
+    row = row_of(generation)
     page.put(1, row, generation_title(generation, season), plain)
     draw_plants(edit page, row, game, generation, chosen, links)
     draw_numbers(edit page, row, season)
-    if generation == 0 { continue }
     draw_links(edit page, row - 1, links.filter(link => link.child.generation == generation))
-    losses = loss_note(lost_between(game.seasons[generation - 1], season), game.is_over())
-    page.put(notes_column, row - 1, losses, bad)
+  }
+}
+
+// What each generation lacks of the one before it. If the strain ended, the rest was lost too.
+fn draw_losses(edit page: Frame, game: Game) {
+  for generation in 1..game.seasons.size {
+    lost = lost_between(game.seasons[generation - 1], game.seasons[generation])
+    page.put(notes_column, row_of(generation) - 1, loss_note(lost, game.is_over()), bad)
   }
 
-  has_strain_ended = game.stage() is :failed(_)
-  if has_strain_ended {
+  if game.has_strain_ended() {
     ending = "The strain ended here, and {variety(game.current())} variants went with it."
-    page.put(tree_column, 1 + 2 * game.seasons.size, ending, bad)
+    page.put(tree_column, row_of(game.generation()) + 1, ending, bad)
   }
+}
 
-  paint.rule(edit page, 19)
-  draw_chosen(edit page, game, chosen, lens)
-  fates = Fate.all.filter(fate => not (has_strain_ended and fate is :waiting))
-  symbols = fates.map(fate => symbol(fate, game.is_over()))
-  legend = symbols.map(((glyph, meaning, _)) => "{glyph} {meaning}").reversed().join("  ")
-  page.put(1, 22, "{legend}    The arrow keys choose a plant.", muted)
+fn draw_legend(edit page: Frame, game: Game) {
+  var fates: List<Fate> = [:died, :spared, :eaten]
+
+  // This one is last, so that the others stay in place when nothing is growing or was returned.
+  if not game.has_strain_ended() { fates.push(:waiting) }
+  legend = fates.map(fate => {
+    (glyph, meaning, _) = symbol(fate, game.is_over())
+    "{glyph} {meaning}"
+  })
+
+  page.put(1, 22, "{legend.join("  ")}    The arrow keys choose a plant.", muted)
 }
 
 // A line would give away the parents of a plant that hasn't come up.
@@ -120,10 +151,10 @@ fn draw_plants(
 fn draw_numbers(edit page: Frame, row: Int, season: Season) {
   for wanted in Trait.all {
     text = average(total_score(season, wanted))
-    paint.put_right(edit page, number_ends[Int(wanted)], row, text, paint.trait_style(wanted))
+    paint.put_right(edit page, trait_end(wanted), row, text, paint.trait_style(wanted))
   }
 
-  paint.put_right(edit page, number_ends[3], row, "{variety(season)}", plain)
+  paint.put_right(edit page, variety_end, row, "{variety(season)}", plain)
 }
 
 table junction(up: Bool, down: Bool, left: Bool, right: Bool) -> Str {

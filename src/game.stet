@@ -131,6 +131,9 @@ pub fn Game.is_over(self) -> Bool {
   @stage() is :returned | :failed(_)
 }
 
+// The game is over, and no packet went back.
+pub fn Game.has_strain_ended(self) -> Bool { @stage() is :failed(_) }
+
 // It's none as long as some choices for the plants that are left would get through this season.
 // Otherwise it's how the game ends for a gardener who keeps two parents if there are two to keep.
 pub fn Game.certain_failure(self) -> Failure? {

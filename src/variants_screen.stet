@@ -44,7 +44,7 @@ pub fn draw(edit page: Frame, game: Game) {
   page.put(1, 21, "Each bar is one generation, and shows the variant's share of its gene.", muted)
   if not game.is_over() {
     page.put(1, 22, "A hidden variant has a ? for each season whose weather didn't show it.", muted)
-  } else if game.stage() is :failed(_) {
+  } else if game.has_strain_ended() {
     number = season_number(game.generation())
     page.put(1, 22, "The strain ended in season {number}, and none of these variants went on.", bad)
   }
