@@ -14,25 +14,6 @@ fn chart(game: Game, chosen: Place, lens: Lens = Lens()) -> Frame {
   drawn((edit page) => draw(edit page, game, chosen, lens))
 }
 
-test "each generation's row has its plants' fates, its averages and its variety" {
-  game = play(each(1..=3), (now, at) => keep_best(now, at, 6))
-  lines = read_rows(chart(game, first_plant))
-  for generation, season in game.seasons {
-    line = lines[2 + 2 * generation]
-    expect line.count("✿") == season.count(:spared) and line.count("x") == season.count(:died)
-
-    means = Trait.all.map(wanted => {
-      (season.plants.sum(plant => F64(plant.seed.genome.score(wanted))) / 16.0).to_fixed(1)
-    })
-
-    kinds = Set.of(season.plants.flat_map(plant => {
-      Gene.all.flat_map(gene => plant.seed.genome.pair(gene).map(variant => variant))
-    }))
-
-    expect line.words().list().last_items(4).join(" ") == "{means.join(" ")} {kinds.size}"
-  }
-}
-
 test "a variant is only called lost above the first generation that lacks it" {
   game = play(each(1..=3), (now, at) => keep_best(now, at, 6))
   lines = read_rows(chart(game, first_plant))
@@ -88,11 +69,17 @@ fn check_generations(rows: [Text], game: Game) {
   expect rows[under_last + Int(has_ended)..19].all(row => row.is_empty())
 }
 
-test "each row of the chart has its weather, and every plant's fate in that plant's place" (
+test "each row of the chart has its weather, its plants' fates, its averages and its variety" (
   number: u16,
 ) {
-  // The second of these games ends early.
-  for game in [random_game(number), play(number, (_, _) => :spare)] {
+  // The second of these games loses many variants, and the third ends early.
+  games = [
+    random_game(number),
+    play(number, (game, at) => keep_best(game, at, 6)),
+    play(number, (_, _) => :spare),
+  ]
+
+  for game in games {
     rows = read_rows(chart(game, first_plant))
     expect rows[1] == "Flavor Size Earliness Variety"
     returned = if game.seasons.size == 9 { "• returned " } else { "" }

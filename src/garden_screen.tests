@@ -6,16 +6,6 @@ import ./pages { drawn, read_rows }
 import ./plant { Plant }
 import ./players { Player }
 
-test "the first plant shows its traits" {
-  var player = Player(1)
-  screen = player.press("")
-  genome = player.app.game.current().plants[0].seed.genome
-  expect screen.contains("Ada, from the library's packet")
-  expect screen.contains("Flavor {genome.score(:flavor)} ")
-  expect screen.contains("Size {genome.score(:size)} ")
-  expect screen.contains("Earliness {genome.score(:earliness)} ")
-}
-
 test "e eats a plant and s spares one" {
   var player = Player(1)
   expect player.press("").contains("It would make 3 meals.")

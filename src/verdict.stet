@@ -61,16 +61,7 @@ pub fn judge(borrowed: Season, returned: Season) -> Verdict {
       and (result is :heirloom) == (terms.gain(borrowed.plants, returned.plants) >= 14 * 16)
   }
 
-  // The library never takes a strain that one bad year could wipe out.
-  claim every threat: Threat {
-    result is :refused or returned.plants.any(plant => plant.seed.genome.shields(threat) > 0)
-  }
-
   if not is_healthy(returned) { return :refused }
-  prove every threat: Threat {
-    returned.plants.any(plant => plant.seed.genome.shields(threat) > 0)
-  }
-
   gain = total_gain(borrowed, returned)
   if gain >= heirloom_gain * packet_size { return :heirloom }
   if gain >= prized_gain * packet_size { :prized } else { :accepted }

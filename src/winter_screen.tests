@@ -49,15 +49,6 @@ test "a winter looks ahead to another season just when Enter leads to one" (numb
   }
 }
 
-test "winter names just the visible variants that died out" (number: u16) {
-  var player = Player(number)
-  screen = player.press("ss" + "e".repeat(14) + "\r")
-  for variant in all_variants {
-    is_lost = not player.app.game.current().has(variant)
-    expect screen.contains(variant.title()) == (is_lost and not variant.gene.is_hidden())
-  }
-}
-
 fn check_report(game: Game) {
   number = game.seasons.size - 1
   (ended, sown) = (game.seasons[number - 1].plants, game.seasons[number].plants)
@@ -98,8 +89,15 @@ fn check_report(game: Game) {
   }
 
   expect rows[14] == "Variety {model.variants(sown).size} of 36, and the library wants 20."
-  expect squeezed(rows[15..20].join(" "))
-    == expected_losses(model.variants(ended).difference(model.variants(sown)))
+  losses = expected_losses(model.variants(ended).difference(model.variants(sown)))
+  expect squeezed(rows[15..20].join(" ")) == losses
+
+  // No other line names a variant.
+  screen = page.text()
+  for variant in all_variants {
+    expect screen.count(variant.title()) == losses.count(variant.title())
+  }
+
   expect rows[20] == match game.weather.get(number) {
     none => "The packet is due back at the library."
     some(threat) => "The almanac says to expect {model.year(threat)}."
