@@ -1,131 +1,101 @@
 # Save Seed or Eat It
 
-A gardening game for the terminal. You borrow 16 beet seeds from a seed library, and have to return
-a healthy strain eight seasons later. Plants come up one at a time, and each is either dinner or a
-parent. Spare only the best, and you'll drain the variety that dry years and blights call for. The
-bees cross the plants that you spare, and you can make up to four crosses a season by hand. A family
-chart shows what you improved and what you lost. You can open it as you play, but until the game is
-over it leaves out the hidden genes that nothing has revealed.
+This is a gardening game for the terminal. You borrow 16 beet seeds from a seed library, and have to
+return a healthy strain eight seasons later. Each plant is either dinner or a parent. If you spare
+only the best, you drain the variety that dry years and blights will call for.
 
-    stet build       # writes tmp/main
-    tmp/main         # borrows a random packet
-    tmp/main 4321    # the same number always gives the same seeds and weather
+## How to play
 
-It needs a terminal of at least 80 by 24. A game isn't saved.
+Run `stet build`, and then `tmp/main` in a terminal of at least 80 by 24. That borrows a random
+packet. If you add a number, you always get that packet's seeds and weather. A game isn't saved.
+
+Each season's row comes up a plant at a time, the earliest first, and you eat or spare each one. The
+household needs 24 meals a season, and up to 12 more keep in the pantry. You lose in a second hungry
+winter, or if you spare fewer than two plants in a season. The bees cross the spared plants, and you
+may make up to four crosses a season by hand.
+
+A plant has nine genes, and each gene comes in four variants. Three of the genes are hidden, and may
+shield the plant from drought, rust or mildew. A bad year reveals its own gene, and your lens
+reveals all three. A `•`, `!` or `?` marks a variant that you haven't seen on another spared plant.
+
+The library accepts a strain that still has 20 of the 36 variants, and 4 seeds with a shield from
+each threat. It's prized if the average plant has also gained 8 points over flavor, size and
+earliness together, and an heirloom at 14. A family chart shows what you improved and what you lost.
 
 | Key | What it does |
 |-|-|
 | `e`, `s` | Eat the plant, or spare it to flower |
-| `l` | See its hidden genes through the lens, three times a season |
+| `l` | Look at its hidden genes through the lens, three times a season |
 | `h` | Open the crossing page, once every plant is decided, unless gathering the seed would lose the game |
-| Left, Right | On that page, move along the spared plants |
-| Space, `u` | Pick the mother and then the father, or take back the latest cross |
-| `f` | Open the family chart, from the garden or the crossing page |
-| `f`, Escape | Close the chart during a game. After a game they don't, and Enter leads back to the letter |
-| Enter | Go on to the next screen. Like Escape, it also closes the crossing page |
-| Arrows | Trace a plant's ancestors and descendants on the family chart |
+| Space, `u` | On that page, pick the mother and then the father, or take back the latest cross |
+| `f` | During a game, open the family chart from the garden or the crossing page, or close it |
+| Arrows | Move along the spared plants, or trace a plant's family on the chart |
+| Enter | Gather the seed, close the crossing page, or go on to the next page |
+| Escape | Close the crossing page, or the chart during a game |
 | `n`, `r` | After a game, borrow a new packet, or retry this one. Each asks first |
-| `?`, `q` | Show the rules, or quit |
+| `?`, `q` | Show the rules, or quit. Ctrl-C quits without asking |
+
+### A first season
+
+1. Run `tmp/main 91`, and press Enter to leave the rules. Ada is the first plant up.
+2. Type `sseess`. That spares Ada and Abe, eats Agnes and Alf, and spares Alma and Amos.
+3. Press `e` ten times to eat the rest, and then Enter to gather the seed.
+
+The winter report then says this. No spared plant had Airy or Idle, so they'll never come back.
+
+    The household was fed, with 12 meals left in the
+    pantry.
+
+    The bees crossed Ada, Abe, Alma and Amos.
+
+    Flavor     ■■■■■■········   6.3  -0.2
+    Size       ■■■■■■■·······   6.6  +0.1
+    Earliness  ■■■■■■■■■·····   8.8  +2.3
+
+    Variety    34 of 36, and the library wants 20.
+    Gone for good: Airy and Idle.
+
+    The almanac says to expect a fair year.
 
 ## What's proved
 
-Most of these rules say what a move does, such as eating a plant or making a cross. That a key makes
-its move just once, and does nothing else, is only tested. So are the words and figures that a
-screen prints. The rules that name a key trust the terminal library to say which was pressed.
+`stet prove` shows that these hold in every game. The proofs don't rule out a panic, and they trust
+the terminal library to say which key was pressed.
 
-**Seeds**
-
-- Every seed that you grow after the first season gets one copy of each gene from each of two
-  different plants that you spared the season before. So an eaten plant has no offspring.
-- Every spared plant is a parent of at least one of the next season's seeds.
-- A variant that has died out never returns, and nor does one that no spared plant carries.
-- Each row, and the packet that goes back, is exactly the seed that the row before it set.
+- Every seed that you breed gets one copy of each gene from each of two different plants that you
+  spared, so an eaten plant has no offspring. Every spared plant is a parent, unless you lose in
+  that season. A variant that has died out never returns.
 - A fair year harms no plant, and a bad one kills none that has a shield against it.
-
-**Eating and sparing**
-
-- A plant is eaten only after an `e`, and spared only after an `s`, or else after a `y` to the
-  question about that choice. No other choice is made while a question is open, and a yes closes it.
-- A choice reaches only the plant that's up. No later move changes a plant that was eaten or spared,
-  or that died.
-- Eating a plant adds its meals to the household's food once, and sparing it adds none. A plant
-  makes from 1 to 8 meals. Just how many is only tested.
-- The pantry starts with 12 meals. Each winter it keeps what's left after 24 are eaten, up to 12.
-
-**Crossing by hand**
-
-- Each hand cross gives just two hand-crossed seeds, of its mother and father, and no other seed is
-  hand-crossed. A new season has no crosses.
-- A cross is refused just when it would be the fifth, or would leave the bees fewer seeds than there
-  are spared plants in no hand cross.
-- A cross is made only after Space, and taken back only after a `u`. That it's of the two plants
-  that you picked is only tested.
-- Making a cross, having one refused and taking back the latest change nothing in the game but the
-  list of crosses, not even the luck to come.
-
-**How a game ends**
-
+- Only `e` eats a plant and only `s` spares one, or else a `y` to the question about that choice.
+  The choice is final, and reaches only the plant that's up.
+- An eaten plant adds its meals once, and a spared one adds none. The pantry keeps what's left
+  after 24 meals, up to 12.
+- Each hand cross gives just two seeds of its mother and father. It's refused just when it would be
+  the fifth, or would leave the bees too few seeds for the other spared plants. Making one or taking
+  one back changes nothing in the game but the list of crosses, not even the luck to come.
 - Gathering the seed loses the game just when fewer than two plants were spared, or it's the second
-  season with fewer than 24 meals. That nothing else ends a game early is only tested.
-- The packet goes back only after eight seasons, with every plant decided.
-- The library refuses that packet just when it has fewer than 20 variants, or fewer than 4 seeds
-  shielded from some threat. Otherwise it's prized if the average plant has gained 8 points on the
-  borrowed packet, and an heirloom at 14.
-- A row's variety, trait totals, shielded seeds, copies of each variant and lost variants are
-  counted correctly.
-- A game is started afresh only after a `y` to the question about that. The keys of the letter and
-  the chart never change a finished game. For `q`, that's only tested, and so is that a no puts you
-  back where you were.
-
-**Looking**
-
-- During a game, opening the chart and using its keys leave the game, the luck to come, the lens and
-  the page behind the chart as they were. For `q` and its question, that's only tested.
-- The lens is used only after an `l`, on the plant that's up or that the crossing page shows. That
-  it has three looks, and starts afresh each season, is only tested.
-
-**The marks on a plant's card**
-
-- A variant goes unmarked just when another plant that you spared this season has it, in a gene
-  that's visible, or that the weather or the lens has revealed in that plant.
-- Otherwise its mark is `?` just when only the lens has revealed it, so the mark gives away no gene
-  that's still hidden. Which of `•` and `!` the others get is only tested, and so are the lines that
-  explain the marks, and that the crossing page shows only spared plants.
-
-**Hidden genes, until the game is over**
-
-- The garden, the crossing page and the family chart name a hidden variant only if the plant that
-  you're looking at has it, and its own season's weather or this season's lens has revealed it.
-- The page of variants names a hidden variant only once the weather has revealed it in some plant,
-  and counts it only for seasons whose weather revealed its gene.
-- The winter report names no hidden variant.
-
-Those three cover a page's usual way of looking up a variant's name or count. That it gives no gene
-away by other means, such as a color or the picture, is only tested.
+  hungry winter. The library judges the eighth season's seed, by the terms above.
+- A row's variety, traits, shielded seeds and lost variants are counted correctly.
+- A game is started afresh only after a `y` to the question about that. During a game, opening the
+  chart, moving on it and closing it change nothing in the game.
+- A variant of the plant that's up, or of a spared one, goes unmarked just when it has been revealed
+  on another spared plant. Otherwise it has a `?` just when only the lens has revealed it.
+- Until the game is over, the garden, the crossing page and the chart look up a hidden variant's
+  name only if it has been revealed. The winter report never looks one up.
 
 ## What's only tested
 
-- That only `n` and `r` ask to start afresh, and which packet a yes then starts.
-- That the page of rules gives the library's terms.
-- That inheritance is fair, what the borrowed packet holds, which plants ail in a bad year, and how
-  many of those with no shield die.
-- The order in which the bees take their mothers, and that with no hand cross a packet grows as it
-  did before there were any.
-- When `h` opens the crossing page, and all that the page shows. It's compared with a plain model
-  (src/pairing.tests) under random keys.
-- The question before a choice that would end the game early. It's tested by trying every way to
-  finish some thin rows.
-- The garden, the winter report, the letter and both pages of the family chart. They're compared
-  with a plain model (src/model.tests) in generated games. However a game ends, the chart has to
-  count as lost every variant that didn't go back.
-- When `f` opens the chart, where its cursor starts and which keys close it. That a plant that
-  hasn't come up has no details or lines, and that what the chart says of a past season is still
-  true at the end.
-- That hidden genes don't show in any other way. Two games that differ only in their shields against
-  a threat have to look the same until it comes, with no lens. That includes both pages of the
-  family chart, which show every gene only once the game is over.
-- The balance. Over 60 packets, sparing only the best three plants never makes a healthy strain, and
-  a careful gardener usually makes a prized one.
+`stet test --scripts` tries these on examples and generated games.
 
-The proofs are about calls that return, and don't rule out a panic. Indexes, arithmetic and
-preconditions that the compiler can't prove safe are checked at run time.
+- The pages' words and figures agree with a plain model of the game. That includes which of `•` and
+  `!` a variant gets, and the lines that explain the marks.
+- A hidden gene doesn't show in another way, such as a color or the picture. With no lens, two games
+  that differ only in their shields against a threat look the same until it comes.
+- Each key makes its move once and does nothing else, and a cross is of the two plants you picked.
+- The lens has three looks, and starts afresh each season.
+- The game asks before you quit partway or make a choice that would end it early, and a no puts you
+  back where you were. Nothing but gathering the seed loses a game.
+- Inheritance is fair. The borrowed packet, the weather, each plant's meals, the harm of a bad year
+  and the bees' choices are as NOTES.md says.
+- Over 60 packets, sparing only the best three plants never makes a healthy strain, and a careful
+  gardener usually makes a prized one.

@@ -3,7 +3,17 @@ import ./genes { Gene }
 import ./model
 import ./pages { drawn, read_rows, squeezed }
 import ./plant { Parents }
-import ./players { Player }
+import ./players { Player, with_the_four }
+
+const readme: Str = embed "../README.md"
+
+// The report is the only block that README.md indents.
+test "the first season in README.md ends with the report that it shows" {
+  var player = with_the_four()
+  report = read_rows(player.frame_after("\r"), text_column)[3..21]
+  shown = readme.lines().filter(line => line.starts_with("    "))
+  expect squeezed(report.join(" ")) == squeezed(shown.join(" "))
+}
 
 test "winter reports the meals, the parents and the weather to come" {
   var player = Player(1)
