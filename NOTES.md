@@ -23,27 +23,23 @@
 
 ## Other rules that a player would notice
 
+README.md has the keys, and the terms of the household and the library.
+
 - The borrowed packet has exactly eight copies of every variant, dealt at random among its seeds.
 - Genes are passed on independently of one another, and never mutate.
 - The bees set every seed that a hand cross doesn't. The spared plants take turns as the mother,
-  beginning with those in no hand cross, and the father is any other spared plant, at random. With
-  fewer than two, the strain ends. Sparing a plant doesn't promise that both of its copies go on.
-- There are nine genes of four variants each. A trait is the sum of two visible genes, at 0 to 3
-  points a copy, and one hidden gene, whose softest variant adds a point and whose two hardiest give
-  one shield and two.
+  beginning with those in no hand cross, and the father is any other spared plant, at random.
+  Sparing a plant doesn't promise that both of its copies go on.
+- A trait is the sum of two visible genes, at 0 to 3 points a copy, and one hidden gene, whose
+  softest variant adds a point and whose two hardiest give one shield and two.
 - A plant makes 2 + (2 × size + flavor) / 7 meals, rounded down. If it's ailing or inbred, it makes
   half of that, rounded up. It's inbred if six or more of its genes have two identical copies.
-- A plant with no shield from the year's threat lives with a chance of its earliness in 20. A dead
-  plant is neither dinner nor a parent.
+- A plant with fewer than two shields from the year's threat ails, and one with none lives with a
+  chance of its earliness in 20. A dead plant is neither dinner nor a parent.
 - The first two years are fair. The other six, in a random order, are a drought, a rust, a mildew,
   one of those again and two fair years. The player is told one year ahead.
 - The pantry starts full, with 12 meals. A shortfall isn't carried over. The winter after the eighth
   season counts like any other, and two hungry winters needn't be in a row.
-- The household puts up with one hungry winter. In the second it eats the seed, which ends the game.
-- The library judges the 16 seeds from the eighth season's crosses. They're a healthy strain if they
-  have 20 of the 36 variants, and at least 4 of them have a shield against each threat. A healthy
-  strain is prized if its average plant has gained 8 points over the three traits, and an heirloom
-  at 14.
 - The count of variants includes the hidden ones, and a season's count includes plants that died.
   Until the game is over, the winter report and the note above a row of the chart count the hidden
   variants that were lost, and name only visible ones.
@@ -63,8 +59,9 @@
   but `y` works behind the question.
 - `q` asks first from a game's first choice until its letter. In a terminal that's too small, only
   `q` and Ctrl-C work, and neither asks.
-- After LOST or EATEN, a line under the chart's last row says that the strain ended there, and that
-  the row's variety went with it. The legend has no "returned". The page of variants keeps that row's
+- The letter says LOST if there were too few parents, and EATEN if a hungry household ate the seed.
+  After either, a line under the chart's last row says that the strain ended there, and that the
+  row's variety went with it. The legend has no "returned". The page of variants keeps that row's
   bars and shares, and says in which season the strain ended, and that none of them went on.
 - Each figure is rounded by itself, so those on a page needn't add up. Averages and changes go to a
   tenth, and shares to a whole percent, with a half going up. The verdict goes by the exact gain,
@@ -72,16 +69,15 @@
 
 ### Crossing by hand
 
-- The crossing page opens in any of the eight seasons, once every plant is decided, unless gathering
-  the seed would lose the game. It always opens on the first spared plant, with no mother picked.
+- The crossing page always opens on the first spared plant, with no mother picked.
 - It shows one spared plant at a time: its name, parents, health, traits and known genes.
 - It shares the season's three looks through the lens with the garden, and what they showed.
 - While a mother is picked, any other plant shows the traits to expect of their seed, which are the
   average of the two. It says "siblings" if they share both parents, either way round, and "half
   siblings" if they share one. Plants from the library's packet are neither.
-- Each hand cross sets two of the 16 seeds. There may be four a season, and a plant or a pair may be
-  repeated. A cross is refused if it would be the fifth, or would leave the bees fewer seeds than
-  there are spared plants in no hand cross. The page says why, and the mother stays picked.
+- A plant or a pair may be crossed more than once. Of the 16 seeds, the bees need one for each
+  spared plant that's in no hand cross. If a cross is refused, the page says why, and the mother
+  stays picked.
 - Crosses can be taken back, the latest first, until the seed is gathered. That leaves a picked
   mother picked. Leaving the page keeps the crosses, and lets her go. Crosses never carry over to
   another season or game.
@@ -91,8 +87,8 @@
 
 ### The family chart during a game
 
-- `f` opens it from the garden and the crossing page, with the seasons so far, this one included.
-  The cursor starts on the plant that's up or shown, or at the flowers on this season's first plant.
+- It has the seasons so far, this one included. The cursor starts on the plant that's up or shown,
+  or at the flowers on this season's first plant.
 - Enter goes to the page of variants, and from there back to the game. Escape or `f` goes back from
   either page, to exactly where the player was. `?` and `q` work as in the garden, the arrows move
   the cursor on the first page, and no other key does anything.

@@ -1,5 +1,6 @@
-// A plain version of the game's arithmetic, written from NOTES.md, to check the screens against.
-// It takes only fields and names from the code. If it shared more, one slip would change both.
+// A plain version of the game's arithmetic, written from README.md and NOTES.md, to check the
+// screens against. It takes only fields and names from the code. If it shared more, one slip would
+// change both.
 import ./genes { Gene, Threat, Trait }
 import ./pages { squeezed }
 import ./plant { Plant }

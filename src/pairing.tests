@@ -1,4 +1,4 @@
-// Random keys on the crossing page, against a plain model of it that's written from NOTES.md.
+// Random keys on the crossing page, against a plain model written from README.md and NOTES.md.
 import random { Rng }
 import extra/tui { Frame }
 import ./card { card_column, gene_column }

@@ -1,5 +1,5 @@
-// What a row has in it, and the library's and the household's terms, as NOTES.md gives them. Only
-// claims use this.
+// What a row has in it, and the library's and the household's terms, as README.md and NOTES.md
+// give them. Only claims use this.
 //
 // This reads a plant's genes for itself, and has its own numbers. Keep it apart from the code that
 // it checks, or one slip would change both.
