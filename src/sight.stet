@@ -60,8 +60,8 @@ spec fn is_seen_on_another_spared_spec(
 }
 
 // Whether this sign may go before a variant of the plant at this position. It has to be a blank
-// just when the variant is known to be safe. Otherwise only a gene that's plain to see may have a
-// sign other than "?", so no sign depends on a gene that's still hidden.
+// just when the variant is known to be safe. Otherwise only a gene that's revealed in the whole row
+// may have a sign other than "?", so no sign depends on a gene that's still hidden.
 pub spec fn is_honest_sign(
   sign: Str,
   variant: Variant,
